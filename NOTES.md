@@ -1,0 +1,31 @@
+# Notes
+
+## Open questions
+- **Is output that's only whitespace "non-empty"?** Here it counts as printing nothing, since
+  `echo "$UNSET"` prints a newline and no notice.
+- **Does an incomplete bundle get a file?** Here it does, under its usual name, so that it replaces
+  an older complete one. Its first line says INCOMPLETE.
+- **Should a script's output have a limit by default?** The spec gives none, so there's none unless
+  `--max-output` is passed. Output is held in memory, so without that option a script that prints
+  without end can use up the memory before its time is over.
+- **Is "a time limit per script" one limit, or one for each script?** Here it's one `--timeout`,
+  which each script gets in full, counted from its own start.
+
+## Rules that always hold
+1. A bundle's notices are in the order that I declared, whatever order the scripts finished in.
+2. A component's script runs at most once in a run, however many bundles share it.
+3. A bundle is called complete only if every one of its scripts exited cleanly and printed something.
+4. A script that fails, hangs or prints nothing makes every bundle that contains it incomplete, and
+   no other bundle.
+5. A bundle's file is written only after all of its scripts have ended.
+6. No more scripts run at once than I allowed, and one that hangs is stopped at its time limit.
+
+## Other rules
+- A manifest is refused, before any script runs, if it has no bundles, an empty bundle, a component
+  twice in one bundle, a component that isn't declared, or a repeated or unknown JSON key.
+- A name can't be blank or hold control characters. A bundle's name can't hold a slash, and two
+  bundles' names can't differ only in case, since they would share a file on some disks.
+- Scripts start in the order that the bundles first name them. A component that's in no bundle isn't
+  run. Two components that name the same script each run it once.
+- What a failed script printed is left out of the files, since it may be only part of a notice.
+- A notice is copied byte for byte, in any encoding. A newline is added if it doesn't end with one.
