@@ -1,0 +1,60 @@
+const example = """
+  \{
+    "components": \{"a": "a.sh", "b": "team/b.sh", "unused": "unused.sh"},
+    "bundles": \{"web": ["b", "a"], "app": ["a"]}
+  }
+  """
+
+fn refusal(components: Str, bundles: Str) -> Text {
+  _ = parse("\{\"components\": {components}, \"bundles\": {bundles}}") catch e { return e.message }
+  "accepted"
+}
+
+test "bundles and their components keep their declared order" {
+  expect parse(example).bundles
+    == [Bundle { name: "web", components: ["b", "a"] }, Bundle { name: "app", components: ["a"] }]
+}
+
+test "a shared component has one script to run, and an unused one has none" {
+  scripts = parse(example).scripts
+  expect scripts.map((name, script) => "{name}={script}") == ["b=team/b.sh", "a=a.sh"]
+}
+
+test "a mistake in the bundles is refused" {
+  declared = `{"a": "a.sh"}`
+  expect refusal(declared, `{"x 1.0": ["a"]}`) == "accepted"
+  expect refusal(declared, `{}`) == "there are no bundles"
+  expect refusal(declared, `{"x": []}`) == `bundle "x" has no components`
+  expect refusal(declared, `{"x": ["a", "b"]}`) == `bundle "x" lists "b", which isn't declared`
+  expect refusal(declared, `{"x": ["a", "a"]}`) == `bundle "x" lists "a" twice`
+  expect refusal(declared, `{"../x": ["a"]}`) == `bundle "../x" has a slash in its name`
+  expect refusal(declared, `{"": ["a"]}`) == `bundle "" needs a name that can be printed`
+  expect refusal(declared, `{"x": ["a"], "X": ["a"]}`)
+    == `bundle "X" has nearly the same name as another`
+}
+
+test "a mistake in the components is refused" {
+  expect refusal(`{"@scope/a": "a.sh"}`, `{"x": ["@scope/a"]}`) == "accepted"
+  expect refusal(`{"a\n": "a.sh"}`, `{"x": ["a\n"]}`)
+    == `component "a\n" needs a name that can be printed`
+  expect refusal(each(`{"a": ""}`, `{"a": "team/"}`, `{"a": "a\u0000"}`), `{"x": ["a"]}`)
+    == `component "a" needs the path of a script`
+}
+
+test "a repeated or unknown key is refused, so that nothing is silently dropped" {
+  expect refusal(`{"a": "1.sh", "a": "2.sh"}`, `{"x": ["a"]}`) == `"components.a": appears twice`
+  expect refusal(`{"a": "a.sh"}`, `{"x": ["a"], "x": ["a"]}`) == `"bundles.x": appears twice`
+  expect refusal(`{"a": "a.sh"}`, `{"x": ["a"]}, "bundels": {}`)
+    == `"bundels": line 1: bundels isn't allowed here. Did you mean bundles?`
+}
+
+test "a damaged manifest is refused, or still has a script for every component" (
+  position: u16,
+  new_byte: u8?,
+) {
+  var source = copy example.bytes
+  index = Int(position) % source.size
+  if new_byte is some(byte) { source[index] = byte } else { source.truncate(index) }
+  manifest = parse(source) catch _ { return }
+  expect manifest.bundles.all(bundle => bundle.components.all(name => manifest.scripts.has(name)))
+}
