@@ -1,0 +1,48 @@
+// What came of running one component's script.
+import exec
+
+pub type Outcome = notice(List<u8>) | failed(Failure)
+
+pub type Failure =
+  | exit_code(Int)
+  | signal(Int)
+  | timed_out
+  | silent
+  | left_processes     // It exited with 0, but something that it started had to be killed.
+  | not_started(Text)  // This holds the reason.
+  | stopped
+
+// `output` is all that the script wrote to its standard output.
+pub fn judge(ending: exec.RunResult, output: [u8]) -> Outcome {
+  claim (result is :notice(_))
+    == (ending.status is :exited(0)
+      and ending.complete
+      and any byte in output { not byte.is_space() })
+  claim if result is :notice(notice) { notice == output }
+
+  failure: Failure = match ending.status {
+    :exited(0) if not ending.complete => :left_processes
+    :exited(0) if output.all(byte => byte.is_space()) => :silent
+    :exited(0) => return :notice(output)
+    :exited(code) => :exit_code(code)
+    :killed(signal) => :signal(signal)
+    :timed_out => :timed_out
+    :not_runnable => :not_started("it isn't a program, and has no #! line")
+    :failed(reason) => :not_started("{reason}")
+    :needs_terminal | :too_large | :canceled => :stopped
+  }
+
+  :failed(failure)
+}
+
+pub fn Failure.describe(self) -> Text {
+  match self {
+    :exit_code(code) => "crashed with exit code {code}"
+    :signal(signal) => "crashed with signal {signal}"
+    :timed_out => "hung, and was stopped at the time limit"
+    :silent => "printed nothing"
+    :left_processes => "left a process running, so its output may be cut short"
+    :not_started(reason) => "couldn't be started: {reason}"
+    :stopped => "was stopped before it finished"
+  }
+}
