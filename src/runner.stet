@@ -1,0 +1,144 @@
+// Runs the scripts side by side, and collects what came of each.
+import children { Children }
+import exec
+import logging
+import system
+import tasks
+import ./bundles { Outcomes }
+import ./outcomes { Outcome }
+
+pub type Jobs = Int where it >= 1
+
+pub data Limits { jobs: Jobs, timeout: Duration }
+
+// The task was canceled, and the scripts that were running have been stopped.
+pub data Interrupted {}
+
+// How long a script has to clean up, between SIGTERM and SIGKILL.
+pub const grace = 1s
+
+// How long a script's helpers, such as a `tee`, have to finish after the script itself has exited.
+const linger = 1s
+
+// `running` has what each script that hasn't ended has printed so far.
+type Pool {
+  limits: Limits,
+  processes: Children<Text>,
+  running: Map<Text, List<u8>> = Map(),
+  ended: Outcomes = Map(),
+}
+  claim @running.size <= @limits.jobs
+
+// `scripts` has each component's script, by a path that's absolute or starts from `base`.
+pub fn run_all(scripts: Map<Text, Text>, base: Str, limits: Limits) -> Outcomes {
+  claim before start_script(component) { start_script(component) never called }
+  claim never uses exec.start except [start_script]
+  claim if succeeds {
+    every component, _ in scripts { result.has(component) }
+  }
+
+  // The scripts get no input, so they need no room to queue it.
+  var pool = Pool { limits, processes: Children<Text>.new(0) }
+  for component, script in scripts {
+    invariant every name, _ in scripts { _rest.has(name) or pool.has(name) }
+
+    pool.wait_until_at_most(limits.jobs - 1)
+    pool.add(component, start_script(component, locate(script, base)))
+  }
+
+  pool.wait_until_at_most(0)
+  pool.ended
+}
+
+fn locate(script: Str, base: Str) -> Text {
+  if script.starts_with("/") { script } else { "{base}/{script}" }
+}
+
+// A script runs in its own folder, so that it works whichever manifest names it.
+fn start_script(component: Str, path: Str) -> exec.StartResult {
+  logging.info("starting", [("component", "{component}"), ("script", "{path}")])
+  (folder, some(file_name)) = path.cut_last('/') else panic("a located script has a folder")
+  options = exec.Start {
+    output: :pipe,
+    error: :pipe,
+    folder: system.any_path("{folder}/"),
+    group: :tree(linger),  // A script has ended only when all that it started is gone too.
+  }
+
+  exec.start(exec.any_program("./{file_name}"), options)
+}
+
+fn Pool.add(edit self, component: Str, take started: exec.StartResult) {
+  proved require @running.size < @limits.jobs
+
+  if not @processes.add(component, started, @limits.timeout, exec.StopOptions { grace }) {
+    panic("each component is started only once")
+  }
+
+  @running[component] = []
+}
+
+spec fn Pool.has(self, component: Str) -> Bool { @running.has(component) or @ended.has(component) }
+
+fn Pool.wait_until_at_most(edit self, still_running: Int) {
+  claim if succeeds { @running.size <= still_running and @limits == old @limits }
+  claim every name: Text {
+    if (old self).has(name) { @has(name) }
+  }
+
+  while @running.size > still_running {
+    invariant every name: Text {
+      if (old self).has(name) { @has(name) }
+    }
+
+    @wait()
+  }
+}
+
+// Waits until some script prints or ends.
+fn Pool.wait(edit self) {
+  claim every name: Text {
+    if (old self).has(name) { @has(name) }
+  }
+
+  @processes.wait()
+  if tasks.is_canceled() {
+    @processes.stop_all()
+    fail Interrupted {}
+  }
+
+  while @processes.next() is some(event) {
+    match event {
+      :output(component, bytes) => @collect(component, bytes)
+      :exited(component, ending) => @finish(component, ending)
+      :error(_, _) | :writable(_) => {}  // The end of standard error comes with :exited.
+    }
+  }
+}
+
+fn Pool.collect(edit self, component: Str, bytes: [u8]) {
+  edit output = @running.get(component) else panic("only a running script prints")
+  output.extend(bytes)
+}
+
+fn Pool.finish(edit self, component: Str, ending: exec.RunResult) {
+  output = @running.swap_remove(component) else panic("only a running script ends")
+  outcome = outcomes.judge(ending, output)
+  log_ending(component, ending, outcome)
+  @ended[component] = outcome
+}
+
+fn log_ending(component: Str, ending: exec.RunResult, outcome: Outcome) {
+  var fields: List<(LogLine, LogLine)> = [("component", "{component}")]
+  if outcome is :failed(failure) { fields.push(("problem", "{failure.describe()}")) }
+  if not ending.error.is_empty() { fields.push(("stderr", "{ending.error.utf8_lossy()}")) }
+
+  level: logging.Level = if outcome is :notice(_) { :info } else { :warn }
+  match ending.status {
+    :exited(code) => logging.log(level, "exited", fields, [("exit_code", code)])
+    :killed(signal) => logging.log(level, "killed", fields, [("signal", signal)])
+    :timed_out => logging.log(level, "timed out", fields)
+    :not_runnable | :failed(_) => logging.log(level, "not started", fields)
+    :needs_terminal | :too_large | :canceled => logging.log(level, "stopped", fields)
+  }
+}

@@ -1,0 +1,80 @@
+import exec { FakeExec, FakeStreams, Script, Scripts }
+import net
+import system { FakeLog }
+
+with Exec, Scripts = FakeExec.new(), Net = FakeStreams.new(), Log = FakeLog.new()
+
+// Runs the script "./NAME" for each name.
+fn run_named(names: [Text], jobs: Jobs = 4, timeout: Duration = 1m) -> Outcomes {
+  run_all(Map.of(names, name => (copy name, copy name)), ".", Limits { jobs, timeout })
+}
+
+fn prints_after(delay: Duration) -> Script { Script { steps: [:sleep(delay), :stdout("MIT")] } }
+
+test "scripts that print at the same time each get their own output, without their errors" {
+  Exec.register("./a", Script { steps: [:stdout("a1"), :sleep(2s), :stderr("hm"), :stdout("a2")] })
+  Exec.register("./b", Script { steps: [:sleep(1s), :stdout("b1"), :sleep(2s), :stdout("b2")] })
+  ended = run_named(["a", "b"])
+  expect ended["a"] == :notice("a1a2".bytes) and ended["b"] == :notice("b1b2".bytes)
+}
+
+test "as many scripts run at once as are allowed, and no more" {
+  (jobs, seconds) = each((1, 40), (2, 20), (3, 20), (4, 10), (99, 10))
+  names: List<Text> = ["a", "b", "c", "d"]
+  for name in names { Exec.register("./{name}", prints_after(10s)) }
+  began = Clock.monotonic()
+  _ = run_named(names, jobs)
+  expect (Clock.monotonic() - began).seconds() == seconds
+}
+
+test "a slow script doesn't hold up the other slots" {
+  Exec.register("./slow", prints_after(30s))
+  for name in ["a", "b", "c"] { Exec.register("./{name}", prints_after(10s)) }
+  began = Clock.monotonic()
+  _ = run_named(["slow", "a", "b", "c"], jobs: 2)
+  expect (Clock.monotonic() - began).seconds() == 30
+}
+
+test "the time limit counts from a script's own start" {
+  for name in ["a", "b"] { Exec.register("./{name}", prints_after(9s)) }
+  expect run_named(["a", "b"], jobs: 1, timeout: 10s)["b"] is :notice(_)
+}
+
+test "a script that hangs and ignores SIGTERM is killed, and the next one runs" {
+  Exec.register("./a", Script { steps: [:stdout("half"), :sleep(24h)], ignores_signals: true })
+  Exec.register("./b", prints_after(0s))
+  began = Clock.monotonic()
+  ended = run_named(["a", "b"], jobs: 1, timeout: 10s)
+  expect ended["a"] == :failed(:timed_out) and ended["b"] is :notice(_)
+  expect (Clock.monotonic() - began).seconds() == 11
+}
+
+test "a script runs in its own folder" {
+  (script, folder) = each(("x", "conf/"), ("../team/x", "conf/../team/"), ("/x", "/"))
+  Exec.register("./x", prints_after(0s))
+  _ = run_all(Map.of_pairs([("a", script)]), "conf", Limits { jobs: 1, timeout: 1s })
+  expect Exec.start_settings[0].folder?.display() == folder
+}
+
+test "a cancel stops the running scripts, and starts no more" {
+  for name in ["a", "b"] { Exec.register("./{name}", prints_after(10s)) }
+  expect tasks.limit_waits(1s, () => run_named(["a", "b"], jobs: 1)) fails Interrupted {}
+  expect Exec.calls == [["./a"]] and Exec.signals.has(:term)
+}
+
+test "each start, exit and timeout is logged" {
+  Exec.register("./good", prints_after(1s))
+  Exec.register("./bad", Script { code: 3, steps: [:stderr("no LICENSE")] })
+  Exec.register("./slow", prints_after(1h))
+  _ = run_named(["good", "bad", "slow", "absent"], jobs: 1)
+  expect Log.lines == [
+    `info: starting component="good" script="./good"`,
+    `info: exited component="good" exit_code=0`,
+    `info: starting component="bad" script="./bad"`,
+    `warn: exited component="bad" problem="crashed with exit code 3" stderr="no LICENSE" exit_code=3`,
+    `info: starting component="slow" script="./slow"`,
+    `warn: timed out component="slow" problem="hung, and was stopped at the time limit"`,
+    `info: starting component="absent" script="./absent"`,
+    `warn: not started component="absent" problem="couldn't be started: no such file or folder"`,
+  ]
+}
