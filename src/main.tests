@@ -1,5 +1,6 @@
 // These tests run the real main on a simulated machine, with fake scripts and simulated time.
 import exec { Script }
+import json
 import server/scenarios { CommandResult, read_file, run_command, write_file }
 
 with scenarios
@@ -82,5 +83,104 @@ test "a bad manifest, folder or option is refused before any script runs" {
     }
 
     expect Exec.calls.is_empty()
+  })
+}
+
+type Name = a | b | c | d  // With only four, bundles often share a component.
+type Behavior = prints | prints_blank | crashes | hangs | is_missing
+type Seconds = Int where 0 <= it <= 9
+data Extractor { behavior: Behavior, delay: Seconds }
+type FewJobs = Int where 1 <= it <= 5
+type FewBundles = List<List<Name>> where it.size <= 4
+
+// Puts the generated bundles in bundles.json and registers their scripts. A bundle can't be empty
+// or repeat a component, so each generated list loses its repeats, and gets `d` if it's empty.
+fn install(generated: FewBundles, extractors: [Extractor; 4]) -> List<List<Text>> {
+  lists = (generated + [[:b, :a]]).map(names => {
+    if names.is_empty() { ["d"] } else { Set.of(names.map(name => copy name.name)).keys() }
+  })
+
+  var by_name = Map<Text, List<Text>>()
+  for index, names in lists { by_name["n{index}"] = names }
+  components = `{"a": "a", "b": "b", "c": "c", "d": "d"}`
+  write_file("bundles.json", "\{\"components\": {components}, \"bundles\": {json.encode(by_name)}}")
+
+  Exec.only_scripts = true
+  for name in Name.all {
+    Extractor { behavior, delay } = extractors[Int(name)]
+    after = Duration.from_seconds(delay)
+    Exec.register("./{name.name}", match behavior {
+      :prints => prints("notice of {name.name}\n", after)
+      :prints_blank => prints("\n", after)
+      :crashes => Script { ..prints("half", after), code: 7 }
+      :hangs => Script { steps: [:stdout("half"), :sleep(1h)], ignores_signals: delay > 4 }
+      :is_missing => continue
+    })
+  }
+
+  lists
+}
+
+table expected_body(behavior: Behavior, name: Str) -> Text {
+  :prints       | _ => "notice of {name}"
+  :prints_blank | _ => "MISSING: its script printed nothing"
+  :crashes      | _ => "MISSING: its script crashed with exit code 7"
+  :hangs        | _ => "MISSING: its script hung, and was stopped at the time limit"
+  :is_missing   | _ => "MISSING: its script couldn't be started: no such file or folder"
+}
+
+test "a run matches a model that knows nothing of timing" (
+  generated: FewBundles,
+  extractors: [Extractor; 4],
+  jobs: FewJobs,
+) {
+  with_example(() => {
+    lists = install(generated, extractors)
+    behaviors = Map.of(Name.all, name => (name.name, extractors[Int(name)].behavior))
+    result = run_command("{command} --jobs {jobs}")
+
+    var expected_code = 0
+    for index, names in lists {
+      missing = names.filter(name => behaviors[name] != :prints)
+      mark = if missing.is_empty() { "COMPLETE" } else { "INCOMPLETE" }
+      sections = names.map(name => "\n==== {name} ====\n{expected_body(behaviors[name], name)}\n")
+      expect read_file("out/n{index}.NOTICE.txt")
+        == "{mark} license notices for n{index}\n{sections.join("")}"
+
+      status = if missing.is_empty() {
+        "complete"
+      } else {
+        "INCOMPLETE, missing {missing.join(", ")}"
+      }
+
+      expect result.stdout.contains("\n  n{index}: {status}\n")
+      if not missing.is_empty() { expected_code = 1 }
+    }
+
+    expect result.exit_code == expected_code
+    for name in Name.all {
+      expected_runs = if lists.any(names => names.has(name.name)) { 1 } else { 0 }
+      expect Exec.calls.count(words => words[0] == "./{name.name}") == expected_runs
+    }
+  })
+}
+
+test "every script of a bundle has ended before its file is written" {
+  with_example(() => {
+    // A recorded wait doesn't say which script it was for, so each one ends in a way of its own:
+    // a exits with 0, b exits with 2, and c has to be killed.
+    Exec.register("./b.sh", Script { code: 2, steps: [:sleep(each(1s, 50s))] })
+    Exec.register("./c.sh", Script { steps: [:sleep(1h)], ignores_signals: true })
+    expect run_command("{command} --jobs {each(1, 2, 3)}").exit_code == 1
+
+    expect Disk.write_at.calls.size == 3
+    expect before Disk.write_at(_, _, data) {
+      a_ended = Exec.wait returned :exited(0)
+      b_ended = Exec.wait returned :exited(2)
+      c_ended = Exec.wait returned :killed(9)
+      (data.contains("notices for app") and a_ended and b_ended)
+        or (data.contains("notices for web") and c_ended and b_ended)
+        or (data.contains("notices for cli") and a_ended)
+    }
   })
 }
