@@ -5,6 +5,7 @@ import cli
 import exec
 import io
 import logging
+import sockets
 import system
 import ./bundles { Outcomes }
 import ./manifest { Bundle, Manifest }
@@ -36,13 +37,20 @@ type Timeout = Duration where it > 0s, "must be more than 0s"
 
 fn main() -> u8 {
   options = cli.read<Options>("notices") catch e { return cli.report(e) }
-  run(options) catch e {
-    match e {
-      manifest.Invalid(invalid) => report(2, "{options.manifest.text()}: {invalid.message}")
-      io.Error(error) => report(2, error.unquoted())
-      runner.Interrupted(_) => report(3, "interrupted, so no file was written")
+
+  // A signal cancels the run, which then needs long enough to stop its scripts.
+  (exit_code, received) = sockets.until_signal([:int, :term, :hup], runner.grace + 5s, () => {
+    run(options) catch e {
+      match e {
+        manifest.Invalid(invalid) => report(2, "{options.manifest.text()}: {invalid.message}")
+        io.Error(error) => report(2, error.unquoted())
+        runner.Interrupted(_) => report(3, "interrupted, so no file was written")
+      }
     }
-  }
+  })
+
+  if received is some(signal) { Signals.exit_with_signal(signal) }
+  exit_code
 }
 
 fn run(options: Options) -> u8 {

@@ -1,7 +1,8 @@
 // These tests run the real main on a simulated machine, with fake scripts and simulated time.
 import exec { Script }
 import json
-import server/scenarios { CommandResult, read_file, run_command, write_file }
+import unix
+import server/scenarios { CommandResult, read_file, run_command, start_command, wait, write_file }
 
 with scenarios
 
@@ -83,6 +84,21 @@ test "a bad manifest, folder or option is refused before any script runs" {
     }
 
     expect Exec.calls.is_empty()
+  })
+}
+
+test "a signal stops the scripts, and leaves the files as they were" {
+  (signal, exit_code) = each((unix.SignalKind.int, 130), (unix.SignalKind.term, 143))
+  with_example(() => {
+    write_file("out/app.NOTICE.txt", "older")
+    process = start_command(command)
+    wait(15s)
+    process.signal(signal)
+    expect process.wait_for_exit(5s) == exit_code
+    expect Exec.signals.has(:term) and process.stdout() == ""
+    expect process.stderr().contains(`"msg":"stopped","component":"a"`)
+    expect process.stderr().ends_with("notices: interrupted, so no file was written\n")
+    expect read_file("out/app.NOTICE.txt") == "older" and read_file("out/web.NOTICE.txt") is none
   })
 }
 

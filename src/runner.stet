@@ -104,6 +104,7 @@ fn Pool.wait(edit self) {
   @processes.wait()
   if tasks.is_canceled() {
     @processes.stop_all()
+    for component, _ in @running { logging.warn("stopped", [("component", "{component}")]) }
     fail Interrupted {}
   }
 

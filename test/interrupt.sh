@@ -1,0 +1,25 @@
+#!/bin/sh
+# Sends SIGTERM to the built program, $PROGRAM, while a real script is running.
+set -eu
+
+cat > notice <<'END'
+#!/bin/sh
+trap 'touch cleaned; exit 0' TERM
+echo half
+sleep 60 &
+touch started
+wait
+END
+chmod +x notice
+echo '{"components": {"a": "notice"}, "bundles": {"x": ["a"]}}' > bundles.json
+
+"$PROGRAM" bundles.json --out out --timeout 30s 2> log &
+pid=$!
+for _ in $(seq 300); do test -e started || sleep 0.1; done
+kill -TERM "$pid"
+code=0
+wait "$pid" || code=$?
+
+test "$code" = 143
+test -e cleaned
+test -z "$(ls -A out)"
