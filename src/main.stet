@@ -16,7 +16,7 @@ import ./summary { WriteErrors }
 claim before runner.run_all(_, _, _) { runner.run_all never called }
 claim never uses exec.start except [runner.run_all]
 claim before io.save(_, _, _) { runner.run_all returned _ }
-claim never uses files except [files.read, io.make_folders, io.save, runner.run_all]
+claim never uses files except [files.read, io.make_folders, io.lock, io.save, runner.run_all]
 
 // Runs each component's notice script, and writes one notice file for each bundle.
 data Options {
@@ -57,6 +57,11 @@ fn run(options: Options) -> u8 {
   plan = manifest.parse(io.read(options.manifest.path()))
   out = options.out.path()
   io.make_folders(out)
+
+  // Otherwise another run could replace a file that this run's summary calls complete.
+  _lock = io.lock("{out}/", 0s) catch io.Error { reason: :busy, .. } {
+    return report(2, "another run is writing to {out.display()}")
+  }
 
   base = options.manifest.setting().parent_folder()
   limits = runner.Limits { jobs: options.jobs, timeout: options.timeout }

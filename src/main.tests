@@ -102,6 +102,32 @@ test "a signal stops the scripts, and leaves the files as they were" {
   })
 }
 
+test "a second run can't use the same folder at the same time, but can use another" {
+  with_example(() => {
+    first = start_command(command)
+    wait(1s)
+    expect run_command(command)
+      == CommandResult { exit_code: 2, stderr: "notices: another run is writing to out\n" }
+    expect run_command("bundles.json --out other --timeout 1m").exit_code == 0
+    expect first.wait_for_exit(1m) == 0
+    expect read_file("out/app.NOTICE.txt") == complete_app
+    expect run_command(command).exit_code == 0
+  })
+}
+
+test "whatever fails, a file is never left half written, and success means that it's there" {
+  with_example(() => {
+    write_file("out/app.NOTICE.txt", "older")
+    result = simulate(() => run_command(command))
+    file = read_file("out/app.NOTICE.txt") else panic("the file is gone")
+    if result.exit_code == 0 or file.starts_with("COMPLETE") {
+      expect file == complete_app
+    } else {
+      expect file == "older" or (file.starts_with("INCOMPLETE") and file.contains("MISSING"))
+    }
+  })
+}
+
 type Name = a | b | c | d  // With only four, bundles often share a component.
 type Behavior = prints | prints_blank | crashes | hangs | is_missing
 type Seconds = Int where 0 <= it <= 9
