@@ -1,10 +1,11 @@
-// notices MANIFEST --out FOLDER --timeout DURATION [--jobs N]
+// notices MANIFEST --out FOLDER --timeout DURATION [--jobs N] [--max-output SIZE]
 //
 // Runs each component's script, writes a notice file for each bundle, and prints a summary.
 import cli
 import exec
 import io
 import logging
+import settings
 import sockets
 import system
 import ./bundles { Outcomes }
@@ -24,6 +25,7 @@ data Options {
   out: cli.File,          // where to write BUNDLE.NOTICE.txt
   timeout: Timeout,       // the time limit for each script, such as 30s or 5m
   jobs: runner.Jobs = 4,  // how many scripts to run at once
+  max_output: ByteSize?,  // stop a script that prints more than this, such as 64M
 }
 
 Options is cli.Cli {
@@ -31,9 +33,23 @@ Options is cli.Cli {
   out as "-o --out FOLDER"
   timeout as "-t --timeout DURATION"
   jobs as "-j --jobs N"
+  max_output as "--max-output SIZE"
 }
 
 type Timeout = Duration where it > 0s, "must be more than 0s"
+
+data ByteSize { bytes: Int }
+
+ByteSize is Shown {
+  fn text(self) -> Text { "{@bytes}" }
+}
+
+ByteSize is FromText {
+  misfit = "must be a size, such as 64M"
+  fn read(text: Str) -> ByteSize? {
+    ByteSize { bytes: try settings.SizeBase.binary.parse_size(text) }
+  }
+}
 
 fn main() -> u8 {
   options = cli.read<Options>("notices") catch e { return cli.report(e) }
@@ -64,7 +80,12 @@ fn run(options: Options) -> u8 {
   }
 
   base = options.manifest.setting().parent_folder()
-  limits = runner.Limits { jobs: options.jobs, timeout: options.timeout }
+  limits = runner.Limits {
+    jobs: options.jobs,
+    timeout: options.timeout,
+    max_output_bytes: options.max_output?.bytes,
+  }
+
   ended = with Log = logging.JsonLogger.new() { runner.run_all(plan.scripts, base, limits) }
 
   write_errors = write_files(plan.bundles, ended, out)

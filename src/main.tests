@@ -128,6 +128,23 @@ test "whatever fails, a file is never left half written, and success means that 
   })
 }
 
+test "a script that prints over --max-output is stopped, and fails even if it exits cleanly" {
+  with_example(() => {
+    Exec.register("./a.sh", prints("a".repeat(1024), after: 0s))
+    Exec.register("./b.sh", prints("b".repeat(1025), after: 0s))
+    Exec.register("./c.sh", Script { steps: [:stdout("c".repeat(2000)), :sleep(1h)] })
+    process = start_command("{command} --max-output 1K")
+    expect process.wait_for_exit(5s) == 1
+    expect process.stdout().ends_with("""
+      Failed extractors: 2 of 3
+        b: printed more than --max-output allows
+        c: printed more than --max-output allows
+
+      """)
+    expect run_command("{command} --max-output lots").exit_code == 2
+  })
+}
+
 type Name = a | b | c | d  // With only four, bundles often share a component.
 type Behavior = prints | prints_blank | crashes | hangs | is_missing
 type Seconds = Int where 0 <= it <= 9

@@ -10,6 +10,7 @@ pub type Failure =
   | silent
   | left_processes     // It exited with 0, but something that it started had to be killed.
   | not_started(Text)  // This holds the reason.
+  | too_much_output
   | stopped
 
 // `output` is all that the script wrote to its standard output.
@@ -29,7 +30,8 @@ pub fn judge(ending: exec.RunResult, output: [u8]) -> Outcome {
     :timed_out => :timed_out
     :not_runnable => :not_started("it isn't a program, and has no #! line")
     :failed(reason) => :not_started("{reason}")
-    :needs_terminal | :too_large | :canceled => :stopped
+    :too_large => :too_much_output
+    :needs_terminal | :canceled => :stopped
   }
 
   :failed(failure)
@@ -43,6 +45,7 @@ pub fn Failure.describe(self) -> Text {
     :silent => "printed nothing"
     :left_processes => "left a process running, so its output may be cut short"
     :not_started(reason) => "couldn't be started: {reason}"
+    :too_much_output => "printed more than --max-output allows"
     :stopped => "was stopped before it finished"
   }
 }

@@ -9,7 +9,7 @@ import ./outcomes { Outcome }
 
 pub type Jobs = Int where it >= 1
 
-pub data Limits { jobs: Jobs, timeout: Duration }
+pub data Limits { jobs: Jobs, timeout: Duration, max_output_bytes: Int? = none }
 
 // The task was canceled, and the scripts that were running have been stopped.
 pub data Interrupted {}
@@ -20,11 +20,13 @@ pub const grace = 1s
 // How long a script's helpers, such as a `tee`, have to finish after the script itself has exited.
 const linger = 1s
 
-// `running` has what each script that hasn't ended has printed so far.
+// What a running script has printed so far. None of it is kept once it's over the limit.
+type Output = kept(List<u8>) | too_large
+
 type Pool {
   limits: Limits,
   processes: Children<Text>,
-  running: Map<Text, List<u8>> = Map(),
+  running: Map<Text, Output> = Map(),
   ended: Outcomes = Map(),
 }
   claim @running.size <= @limits.jobs
@@ -75,7 +77,7 @@ fn Pool.add(edit self, component: Str, take started: exec.StartResult) {
     panic("each component is started only once")
   }
 
-  @running[component] = []
+  @running[component] = :kept([])
 }
 
 spec fn Pool.has(self, component: Str) -> Bool { @running.has(component) or @ended.has(component) }
@@ -119,12 +121,22 @@ fn Pool.wait(edit self) {
 
 fn Pool.collect(edit self, component: Str, bytes: [u8]) {
   edit output = @running.get(component) else panic("only a running script prints")
-  output.extend(bytes)
+  if edit output is :kept(so_far) {
+    so_far.extend(bytes)
+    if @limits.max_output_bytes is some(limit) and so_far.size > limit {
+      output = :too_large
+      @processes.stop(component)
+    }
+  }
 }
 
 fn Pool.finish(edit self, component: Str, ending: exec.RunResult) {
   output = @running.swap_remove(component) else panic("only a running script ends")
-  outcome = outcomes.judge(ending, output)
+  outcome: Outcome = match output {
+    :kept(bytes) => outcomes.judge(ending, bytes)
+    :too_large => :failed(:too_much_output)
+  }
+
   log_ending(component, ending, outcome)
   @ended[component] = outcome
 }
