@@ -89,7 +89,9 @@ fn run(options: Options) -> u8 {
   ended = with Log = logging.JsonLogger.new() { runner.run_all(plan.scripts, base, limits) }
 
   write_errors = write_files(plan.bundles, ended, out)
-  io.write_stdout(summary.render(plan, ended, write_errors)) catch e {
+
+  // After a signal that came between two saves, the summary still has to say which files are new.
+  as_cleanup(() => io.write_stdout(summary.render(plan, ended, write_errors))) catch e {
     return report(3, "the summary was lost: {e.unquoted()}")
   }
 

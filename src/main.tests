@@ -102,6 +102,19 @@ test "a signal stops the scripts, and leaves the files as they were" {
   })
 }
 
+test "a signal while the files are being written still gets a summary" {
+  with_example(() => {
+    scenarios.set_disk_fault(:slow(1s))
+    process = start_command(command)
+    expect scenarios.becomes_true(2m, () => read_file("out/web.NOTICE.txt") is not none)
+    process.signal(:term)
+    expect process.wait_for_exit(10s) == 143
+    expect process.stdout().contains("  app: complete\n")
+    expect process.stdout().contains("  cli: NOT WRITTEN, ")
+    expect read_file("out/cli.NOTICE.txt") is none
+  })
+}
+
 test "a second run can't use the same folder at the same time, but can use another" {
   with_example(() => {
     first = start_command(command)
