@@ -29,3 +29,13 @@
   run. Two components that name the same script each run it once.
 - What a failed script printed is left out of the files, since it may be only part of a notice.
 - A notice is copied byte for byte, in any encoding. A newline is added if it doesn't end with one.
+- At its time limit, a script and all that it started get SIGTERM, and SIGKILL a second later.
+- A process that a script leaves behind has a second to finish. After that it's killed, and the script
+  counts as failed even if it exited with 0, since its output may be cut short.
+- A script that can't be started counts as failed, and isn't tried again. That includes running out of
+  open files under a very large `--jobs`.
+- Files are written once all the scripts of the run have ended. Ctrl-C, SIGTERM or SIGHUP before that
+  stops the scripts and changes no file. During the writing, it stops that, and the summary is printed.
+- A file is replaced whole or not at all. If it can't be, any older file stays, the summary says
+  NOT WRITTEN, and the other files are still written. Files of other names are never touched.
+- A second run is refused while another is using the same output folder.

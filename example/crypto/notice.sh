@@ -1,0 +1,3 @@
+#!/bin/sh
+echo "vendor/COPYING is missing" >&2
+exit 1

@@ -1,0 +1,1 @@
+Copyright 2026 The Parser Authors. Released under the MIT License.
