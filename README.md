@@ -73,7 +73,7 @@ with its exit status and the last 1,000 bytes of its own errors.
 
 ## What's only tested
 
-Reading the manifest, collecting each script's output, noticing that it has ended, time limits,
-signals, saving each text under the right name, and the wording of the summary and the log. Those
-are tested on a simulated machine, against a model and with injected faults, and the scripts in test/
-run the built program on real processes.
+Reading the options and the manifest, collecting each script's output, noticing that it has ended,
+time limits, signals, saving each text under the right name, and what the summary and the log say.
+Those are tested on a simulated machine, against a model and with injected faults, and the scripts in
+test/ run the built program on real processes.

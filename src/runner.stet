@@ -80,6 +80,7 @@ fn Pool.add(edit self, component: Str, take started: exec.StartResult) {
   @running[component] = :kept([])
 }
 
+// Whether the component is running or has ended. The claims below say that none is ever lost.
 spec fn Pool.has(self, component: Str) -> Bool { @running.has(component) or @ended.has(component) }
 
 fn Pool.wait_until_at_most(edit self, still_running: Int) {
@@ -88,13 +89,7 @@ fn Pool.wait_until_at_most(edit self, still_running: Int) {
     if (old self).has(name) { @has(name) }
   }
 
-  while @running.size > still_running {
-    invariant every name: Text {
-      if (old self).has(name) { @has(name) }
-    }
-
-    @wait()
-  }
+  while @running.size > still_running { @wait() }
 }
 
 // Waits until some script prints or ends.
@@ -120,6 +115,10 @@ fn Pool.wait(edit self) {
 }
 
 fn Pool.collect(edit self, component: Str, bytes: [u8]) {
+  claim every name: Text {
+    if (old self).has(name) { @has(name) }
+  }
+
   edit output = @running.get(component) else panic("only a running script prints")
   if edit output is :kept(so_far) {
     so_far.extend(bytes)
@@ -131,6 +130,10 @@ fn Pool.collect(edit self, component: Str, bytes: [u8]) {
 }
 
 fn Pool.finish(edit self, component: Str, ending: exec.RunResult) {
+  claim every name: Text {
+    if (old self).has(name) { @has(name) }
+  }
+
   output = @running.swap_remove(component) else panic("only a running script ends")
   outcome: Outcome = match output {
     :kept(bytes) => outcomes.judge(ending, bytes)
