@@ -46,6 +46,10 @@ pub fn run_all(scripts: Map<Text, Text>, base: Str, limits: Limits) -> Outcomes 
 
     pool.wait_until_at_most(limits.jobs - 1)
     pool.add(component, start_script(component, locate(script, base)))
+
+    // Output is only read, and time limits are only enforced, in a wait. With many jobs, a round of
+    // starts can take longer than the time limit.
+    pool.wait(at_most: 0s)
   }
 
   pool.wait_until_at_most(0)
@@ -89,16 +93,16 @@ fn Pool.wait_until_at_most(edit self, still_running: Int) {
     if (old self).has(name) { @has(name) }
   }
 
-  while @running.size > still_running { @wait() }
+  while @running.size > still_running { @wait(at_most: forever) }
 }
 
-// Waits until some script prints or ends.
-fn Pool.wait(edit self) {
+// Waits until some script prints or ends. Even with 0s, it handles what has happened so far.
+fn Pool.wait(edit self, at_most: Duration) {
   claim every name: Text {
     if (old self).has(name) { @has(name) }
   }
 
-  @processes.wait()
+  tasks.limit_waits(at_most, () => @processes.wait())
   if tasks.is_canceled() {
     @processes.stop_all()
     for component, _ in @running { logging.warn("stopped", [("component", "{component}")]) }

@@ -1,5 +1,6 @@
 import exec { FakeExec, FakeStreams, Script, Scripts }
 import net
+import sim { Sim }
 import system { FakeLog }
 
 with Exec, Scripts = FakeExec.new(), Net = FakeStreams.new(), Log = FakeLog.new()
@@ -77,4 +78,41 @@ test "each start, exit and timeout is logged" {
     `info: starting component="absent" script="./absent"`,
     `warn: not started component="absent" problem="couldn't be started: no such file or folder"`,
   ]
+}
+
+// A real start takes a millisecond or so, which adds up when `jobs` is in the thousands. A fake one
+// takes no time, so this makes its line in the log take a second.
+type SlowStarts {}
+
+SlowStarts is Log {
+  fn record(self, record: system.LogRecord) {
+    if "{record.message}" == "starting" { Sim.delay(1000) }
+  }
+
+  forward line, is_enabled
+}
+
+// Runs "./first" with a time limit of 5s, and then spends 20s on starting other scripts.
+fn outcome_among_slow_starts(first: Script) -> Outcome {
+  // Otherwise a fake needs 2ms to answer, so a wait of 0s never sees anything.
+  sim.set_max_delay(0ms)
+  Exec.register("./first", first)
+  var names: List<Text> = ["first"]
+  for index in 0..20 {
+    names.push("other{index}")
+    Exec.register("./other{index}", prints_after(0s))
+  }
+
+  ended = with Log = SlowStarts {} { run_named(names, jobs: 99, timeout: 5s) }
+  ended["first"]
+}
+
+test "the time limit holds while other scripts are still being started" {
+  expect outcome_among_slow_starts(prints_after(10s)) == :failed(:timed_out)
+}
+
+test "output is read while other scripts are still being started" {
+  long = "x".repeat(200_000)  // This is more than a pipe holds.
+  expect outcome_among_slow_starts(Script { steps: [:stdout(long)] }) is :notice(notice)
+    and notice.size == long.size
 }

@@ -25,3 +25,13 @@ grep '^====' out/forward.NOTICE.txt | cmp - expected
 grep '^====' out/backward.NOTICE.txt | tac | cmp - expected
 seq 3000000 > expected
 tail -n +4 out/big.NOTICE.txt | cmp - expected
+
+# With room for every script at once, the first one is still read while the others are being started.
+printf '#!/bin/sh\nseq 100000\n' > first
+chmod +x first
+cat > wide.json <<END
+{"components": {"first": "first", $components}, "bundles": {"wide": ["first", $forward]}}
+END
+
+"$PROGRAM" wide.json --out out --timeout 60s --jobs 9999 > summary 2> log
+sed "/\"starting\",\"component\":\"c$count\"/q" log | grep -q '"exited","component":"first"'
