@@ -19,6 +19,15 @@ claim never uses exec.start except [runner.run_all]
 claim before io.save(_, _, _) { runner.run_all returned _ }
 claim never uses files except [files.read, io.make_folders, io.lock, io.save, runner.run_all]
 
+// The runner is held to the limits that were typed.
+claim before runner.run_all(_, _, limits) {
+  any cli.read<Options>(_, _, _, _, _) returned options {
+    limits.jobs == options.jobs
+      and limits.timeout == options.timeout
+      and limits.max_output_bytes == options.max_output?.bytes
+  }
+}
+
 // Runs each component's notice script, and writes one notice file for each bundle.
 data Options {
   manifest: cli.File,

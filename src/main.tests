@@ -158,6 +158,65 @@ test "a script that prints over --max-output is stopped, and fails even if it ex
   })
 }
 
+// Replaces bundles.json with one bundle, "all", whose components s0, s1 and so on run these
+// scripts.
+fn install_one_bundle(scripts: [Script]) {
+  var components = Map<Text, Text>()
+  for index, script in scripts {
+    components["s{index}"] = "s{index}"
+    Exec.register("./s{index}", script)
+  }
+
+  bundles = "\{\"all\": {json.encode(components.keys())}}"
+  write_file("bundles.json", "\{\"components\": {json.encode(components)}, \"bundles\": {bundles}}")
+}
+
+test "exactly as many scripts run at once as --jobs says, and 4 without it" {
+  (option, jobs) = each(("", 4), ("-j 1", 1), ("--jobs 2", 2), ("--jobs 11", 11), ("-j 99", 99))
+  with_example(() => {
+    install_one_bundle(List.filled(12, prints("MIT", after: 10s)))
+    process = start_command("{command} {option}")
+
+    // Halfway through each round, the earlier rounds have ended and this one is running.
+    wait(5s)
+    for round in 1..=12.ceil_div(jobs) {
+      expect Exec.calls.size == min(round * jobs, 12)
+      wait(10s)
+    }
+
+    expect process.wait_for_exit(1s) == 0
+  })
+}
+
+test "a script gets SIGTERM when --timeout is over, and SIGKILL a second later" {
+  (option, limit) = each(("-t 500ms", 500ms), ("--timeout 7s", 7s), ("--timeout 2h", 2h))
+  with_example(() => {
+    install_one_bundle([Script { steps: [:sleep(24h)], ignores_signals: true }])
+    process = start_command("bundles.json --out out {option}")
+
+    wait(limit - 100ms)
+    expect Exec.signals.is_empty()
+    wait(200ms)
+    expect Exec.signals.has(:term)
+    wait(800ms)
+    expect not Exec.signals.has(:kill)
+    wait(200ms)
+    expect Exec.signals.has(:kill) and process.wait_for_exit(1s) == 1
+  })
+}
+
+test "each script gets all of --timeout and no more, however long it waited for its turn" {
+  with_example(() => {
+    (in_time, late) = (prints("MIT", after: 9900ms), prints("MIT", after: 10100ms))
+
+    // The last one carries on after SIGTERM, and exits with 0 before it would be killed.
+    install_one_bundle([late, in_time, late, in_time, Script { ..late, ignores_signals: true }])
+    result = run_command("bundles.json --out out --timeout 10s --jobs {each(1, 2, 5)}")
+    expect result.exit_code == 1
+    expect result.stdout.contains("  all: INCOMPLETE, missing s0, s2, s4\n")
+  })
+}
+
 type Name = a | b | c | d  // With only four, bundles often share a component.
 type Behavior = prints | prints_blank | crashes | hangs | is_missing
 type Seconds = Int where 0 <= it <= 9

@@ -39,6 +39,12 @@ pub fn run_all(scripts: Map<Text, Text>, base: Str, limits: Limits) -> Outcomes 
     every component, _ in scripts { result.has(component) }
   }
 
+  // Each script is put under the time limit before the next one starts, and that's never changed.
+  claim before Children<Text>.add(_, _, _, timeout, _) { timeout == limits.timeout }
+  claim before start_script(_, _) { start_script.calls.size == Children<Text>.add.calls.size }
+  claim if succeeds { start_script.calls.size == Children<Text>.add.calls.size }
+  claim never uses Children.set_time_limit
+
   // The scripts get no input, so they need no room to queue it.
   var pool = Pool { limits, processes: Children<Text>.new(0) }
   for component, script in scripts {
