@@ -16,6 +16,7 @@ import ./summary { WriteErrors }
 // The scripts are run in one batch, and no file is saved until all of that batch has ended.
 claim before runner.run_all(_, _, _) { runner.run_all never called }
 claim never uses exec.start except [runner.run_all]
+claim never uses Exec.spawn except [exec.start]
 claim before io.save(_, _, _) { runner.run_all returned _ }
 claim never uses files except [files.read, io.make_folders, io.lock, io.save, runner.run_all]
 

@@ -33,8 +33,17 @@ type Pool {
 
 // `scripts` has each component's script, by a path that's absolute or starts from `base`.
 pub fn run_all(scripts: Map<Text, Text>, base: Str, limits: Limits) -> Outcomes {
+  // No component is started twice, or with any script but its own.
   claim before start_script(component) { start_script(component) never called }
+  claim before start_script(component, path) {
+    scripts.get(component) is some(script) and path == locate(script, base)
+  }
+
   claim never uses exec.start except [start_script]
+
+  // This counts the processes that were really started, and not what the pool has noted.
+  claim before exec.start(_, _) { exec.start.calls.size - Pool.finish.calls.size < limits.jobs }
+
   claim if succeeds {
     every component, _ in scripts { result.has(component) }
   }
@@ -49,6 +58,9 @@ pub fn run_all(scripts: Map<Text, Text>, base: Str, limits: Limits) -> Outcomes 
   var pool = Pool { limits, processes: Children<Text>.new(0) }
   for component, script in scripts {
     invariant every name, _ in scripts { _rest.has(name) or pool.has(name) }
+    invariant pool.limits == limits
+    invariant every name, _ in pool.running { not _rest.has(name) }
+    invariant exec.start.calls.size == pool.running.size + Pool.finish.calls.size
 
     pool.wait_until_at_most(limits.jobs - 1)
     pool.add(component, start_script(component, locate(script, base)))
@@ -68,6 +80,8 @@ fn locate(script: Str, base: Str) -> Text {
 
 // A script runs in its own folder, so that it works whichever manifest names it.
 fn start_script(component: Str, path: Str) -> exec.StartResult {
+  claim exec.start.calls.size == 1
+
   logging.info("starting", [("component", "{component}"), ("script", "{path}")])
   (folder, some(file_name)) = path.cut_last('/') else panic("a located script has a folder")
   options = exec.Start {
@@ -81,7 +95,7 @@ fn start_script(component: Str, path: Str) -> exec.StartResult {
 }
 
 fn Pool.add(edit self, component: Str, take started: exec.StartResult) {
-  proved require @running.size < @limits.jobs
+  proved require @running.size < @limits.jobs and not @running.has(component)
 
   if not @processes.add(component, started, @limits.timeout, exec.StopOptions { grace }) {
     panic("each component is started only once")
@@ -95,15 +109,23 @@ spec fn Pool.has(self, component: Str) -> Bool { @running.has(component) or @end
 
 fn Pool.wait_until_at_most(edit self, still_running: Int) {
   claim if succeeds { @running.size <= still_running and @limits == old @limits }
+  claim @running.size + Pool.finish.calls.size == old @running.size
+  claim every name, _ in @running { (old @running).has(name) }
   claim every name: Text {
     if (old self).has(name) { @has(name) }
   }
 
-  while @running.size > still_running { @wait(at_most: forever) }
+  while @running.size > still_running {
+    invariant @running.size + Pool.finish.calls.size == old @running.size
+
+    @wait(at_most: forever)
+  }
 }
 
 // Waits until some script prints or ends. Even with 0s, it handles what has happened so far.
 fn Pool.wait(edit self, at_most: Duration) {
+  claim @running.size + Pool.finish.calls.size == old @running.size
+  claim every name, _ in @running { (old @running).has(name) }
   claim every name: Text {
     if (old self).has(name) { @has(name) }
   }
@@ -116,6 +138,8 @@ fn Pool.wait(edit self, at_most: Duration) {
   }
 
   while @processes.next() is some(event) {
+    invariant @running.size + Pool.finish.calls.size == old @running.size
+
     match event {
       :output(component, bytes) => @collect(component, bytes)
       :exited(component, ending) => @finish(component, ending)
