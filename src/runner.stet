@@ -44,8 +44,21 @@ pub fn run_all(scripts: Map<Text, Text>, base: Str, limits: Limits) -> Outcomes 
   // This counts the processes that were really started, and not what the pool has noted.
   claim before exec.start(_, _) { exec.start.calls.size - Pool.finish.calls.size < limits.jobs }
 
+  claim before Pool.finish(_, component, _) {
+    last Children<Text>.next(_) returned some(:exited(key, _)) and key == component
+  }
+
+  // Every script has ended, and none has a notice unless it ended cleanly itself.
   claim if succeeds {
     every component, _ in scripts { result.has(component) }
+  }
+
+  claim if succeeds {
+    every component, outcome in result { is_reported(component, outcome) }
+  }
+
+  claim before Children<Text>.add(_, key, _, _, _) {
+    last start_script(component, _) returned _ and key == component
   }
 
   // Each script is put under the time limit before the next one starts, and that's never changed.
@@ -59,6 +72,7 @@ pub fn run_all(scripts: Map<Text, Text>, base: Str, limits: Limits) -> Outcomes 
   for component, script in scripts {
     invariant every name, _ in scripts { _rest.has(name) or pool.has(name) }
     invariant pool.limits == limits
+    invariant every name, outcome in pool.ended { is_reported(name, outcome) }
     invariant every name, _ in pool.running { not _rest.has(name) }
     invariant exec.start.calls.size == pool.running.size + Pool.finish.calls.size
 
@@ -72,6 +86,27 @@ pub fn run_all(scripts: Map<Text, Text>, base: Str, limits: Limits) -> Outcomes 
 
   pool.wait_until_at_most(0)
   pool.ended
+}
+
+// Whether the component's own process was seen to end, in a way that fits the outcome.
+spec fn is_reported(component: Str, outcome: Outcome) -> Bool {
+  any Children<Text>.next(_) returned event {
+    event is some(:exited(key, ending)) and key == component and fits(outcome, ending)
+  }
+}
+
+spec fn are_new_ones_reported(ended: Outcomes, earlier: Outcomes) -> Bool {
+  every component, outcome in ended {
+    earlier.get(component) == outcome or is_reported(component, outcome)
+  }
+}
+
+spec fn fits(outcome: Outcome, ending: exec.RunResult) -> Bool {
+  is_clean = ending.status is :exited(0) and ending.complete
+  match outcome {
+    :notice(notice) => is_clean and any byte in notice { not byte.is_space() }
+    :failed(failure) => not is_clean or failure is :silent | :too_much_output
+  }
 }
 
 fn locate(script: Str, base: Str) -> Text {
@@ -109,6 +144,7 @@ spec fn Pool.has(self, component: Str) -> Bool { @running.has(component) or @end
 
 fn Pool.wait_until_at_most(edit self, still_running: Int) {
   claim if succeeds { @running.size <= still_running and @limits == old @limits }
+  claim are_new_ones_reported(@ended, old @ended)
   claim @running.size + Pool.finish.calls.size == old @running.size
   claim every name, _ in @running { (old @running).has(name) }
   claim every name: Text {
@@ -116,6 +152,7 @@ fn Pool.wait_until_at_most(edit self, still_running: Int) {
   }
 
   while @running.size > still_running {
+    invariant are_new_ones_reported(@ended, old @ended)
     invariant @running.size + Pool.finish.calls.size == old @running.size
 
     @wait(at_most: forever)
@@ -124,6 +161,7 @@ fn Pool.wait_until_at_most(edit self, still_running: Int) {
 
 // Waits until some script prints or ends. Even with 0s, it handles what has happened so far.
 fn Pool.wait(edit self, at_most: Duration) {
+  claim are_new_ones_reported(@ended, old @ended)
   claim @running.size + Pool.finish.calls.size == old @running.size
   claim every name, _ in @running { (old @running).has(name) }
   claim every name: Text {
@@ -138,6 +176,7 @@ fn Pool.wait(edit self, at_most: Duration) {
   }
 
   while @processes.next() is some(event) {
+    invariant are_new_ones_reported(@ended, old @ended)
     invariant @running.size + Pool.finish.calls.size == old @running.size
 
     match event {
@@ -164,6 +203,11 @@ fn Pool.collect(edit self, component: Str, bytes: [u8]) {
 }
 
 fn Pool.finish(edit self, component: Str, ending: exec.RunResult) {
+  claim @ended.get(component) is some(outcome) and fits(outcome, ending)
+  claim every name: Text {
+    name == component or @ended.get(name) == (old @ended).get(name)
+  }
+
   claim every name: Text {
     if (old self).has(name) { @has(name) }
   }
