@@ -1,4 +1,6 @@
 // Runs the scripts side by side, and collects what came of each.
+part proofs/runner
+
 import children { Children }
 import exec
 import logging
@@ -41,40 +43,50 @@ pub fn run_all(scripts: Map<Text, Text>, base: Str, limits: Limits) -> Outcomes 
 
   claim never uses exec.start except [start_script]
 
-  // This counts the processes that were really started, and not what the pool has noted.
+  // This counts the processes that were really started and seen to end, and not the pool's notes.
   claim before exec.start(_, _) { exec.start.calls.size - Pool.finish.calls.size < limits.jobs }
-
   claim before Pool.finish(_, component, _) {
     last Children<Text>.next(_) returned some(:exited(key, _)) and key == component
   }
 
-  // Every script has ended, and none has a notice unless it ended cleanly itself.
+  // Each script is put under the time limit, by its own name, before the next one starts.
+  claim before Children<Text>.add(_, key, _, timeout, _) {
+    last start_script(component, _) returned _ and key == component and timeout == limits.timeout
+  }
+
+  claim before start_script(_, _) { start_script.calls.size == Children<Text>.add.calls.size }
+  claim if succeeds { start_script.calls.size == Children<Text>.add.calls.size }
+  claim never uses Children.set_time_limit
+
+  // Every script has ended, and a notice is exactly what its own script printed.
   claim if succeeds {
     every component, _ in scripts { result.has(component) }
   }
 
   claim if succeeds {
-    every component, outcome in result { is_reported(component, outcome) }
+    every component, outcome in result { has_ended(component, outcome) }
   }
 
-  claim before Children<Text>.add(_, key, _, _, _) {
-    last start_script(component, _) returned _ and key == component
+  claim if succeeds {
+    every component, outcome in result {
+      if outcome is :notice(notice) { notice == printed_by(component) }
+    }
   }
-
-  // Each script is put under the time limit before the next one starts, and that's never changed.
-  claim before Children<Text>.add(_, _, _, timeout, _) { timeout == limits.timeout }
-  claim before start_script(_, _) { start_script.calls.size == Children<Text>.add.calls.size }
-  claim if succeeds { start_script.calls.size == Children<Text>.add.calls.size }
-  claim never uses Children.set_time_limit
 
   // The scripts get no input, so they need no room to queue it.
   var pool = Pool { limits, processes: Children<Text>.new(0) }
   for component, script in scripts {
-    invariant every name, _ in scripts { _rest.has(name) or pool.has(name) }
     invariant pool.limits == limits
-    invariant every name, outcome in pool.ended { is_reported(name, outcome) }
-    invariant every name, _ in pool.running { not _rest.has(name) }
+    invariant every name, _ in scripts { _rest.has(name) or pool.has(name) }
+    invariant every name: Text {
+      if pool.has(name) { not _rest.has(name) }
+    }
+
     invariant exec.start.calls.size == pool.running.size + Pool.finish.calls.size
+    invariant every name, outcome in pool.ended { has_ended(name, outcome) }
+    invariant every name: Text {
+      if pool.held(name) is some(bytes) { bytes == printed_by(name) }
+    }
 
     pool.wait_until_at_most(limits.jobs - 1)
     pool.add(component, start_script(component, locate(script, base)))
@@ -89,15 +101,9 @@ pub fn run_all(scripts: Map<Text, Text>, base: Str, limits: Limits) -> Outcomes 
 }
 
 // Whether the component's own process was seen to end, in a way that fits the outcome.
-spec fn is_reported(component: Str, outcome: Outcome) -> Bool {
+spec fn has_ended(component: Str, outcome: Outcome) -> Bool {
   any Children<Text>.next(_) returned event {
     event is some(:exited(key, ending)) and key == component and fits(outcome, ending)
-  }
-}
-
-spec fn are_new_ones_reported(ended: Outcomes, earlier: Outcomes) -> Bool {
-  every component, outcome in ended {
-    earlier.get(component) == outcome or is_reported(component, outcome)
   }
 }
 
@@ -107,6 +113,13 @@ spec fn fits(outcome: Outcome, ending: exec.RunResult) -> Bool {
     :notice(notice) => is_clean and any byte in notice { not byte.is_space() }
     :failed(failure) => not is_clean or failure is :silent | :too_much_output
   }
+}
+
+// All that was read from the component's standard output, in order.
+spec fn printed_by(component: Str) -> [u8] {
+  Children<Text>.next.calls.flat_map(call => {
+    if call.result is some(some(:output(key, bytes))) and key == component { bytes } else { [] }
+  })
 }
 
 fn locate(script: Str, base: Str) -> Text {
@@ -139,21 +152,12 @@ fn Pool.add(edit self, component: Str, take started: exec.StartResult) {
   @running[component] = :kept([])
 }
 
-// Whether the component is running or has ended. The claims below say that none is ever lost.
-spec fn Pool.has(self, component: Str) -> Bool { @running.has(component) or @ended.has(component) }
-
 fn Pool.wait_until_at_most(edit self, still_running: Int) {
-  claim if succeeds { @running.size <= still_running and @limits == old @limits }
-  claim are_new_ones_reported(@ended, old @ended)
-  claim @running.size + Pool.finish.calls.size == old @running.size
-  claim every name, _ in @running { (old @running).has(name) }
-  claim every name: Text {
-    if (old self).has(name) { @has(name) }
-  }
+  claim if succeeds { @running.size <= still_running }
+  claim @follows(old self)
 
   while @running.size > still_running {
-    invariant are_new_ones_reported(@ended, old @ended)
-    invariant @running.size + Pool.finish.calls.size == old @running.size
+    invariant @follows(old self)
 
     @wait(at_most: forever)
   }
@@ -161,12 +165,7 @@ fn Pool.wait_until_at_most(edit self, still_running: Int) {
 
 // Waits until some script prints or ends. Even with 0s, it handles what has happened so far.
 fn Pool.wait(edit self, at_most: Duration) {
-  claim are_new_ones_reported(@ended, old @ended)
-  claim @running.size + Pool.finish.calls.size == old @running.size
-  claim every name, _ in @running { (old @running).has(name) }
-  claim every name: Text {
-    if (old self).has(name) { @has(name) }
-  }
+  claim @follows(old self)
 
   tasks.limit_waits(at_most, () => @processes.wait())
   if tasks.is_canceled() {
@@ -176,8 +175,7 @@ fn Pool.wait(edit self, at_most: Duration) {
   }
 
   while @processes.next() is some(event) {
-    invariant are_new_ones_reported(@ended, old @ended)
-    invariant @running.size + Pool.finish.calls.size == old @running.size
+    invariant @follows(old self)
 
     match event {
       :output(component, bytes) => @collect(component, bytes)
@@ -188,9 +186,12 @@ fn Pool.wait(edit self, at_most: Duration) {
 }
 
 fn Pool.collect(edit self, component: Str, bytes: [u8]) {
-  claim every name: Text {
-    if (old self).has(name) { @has(name) }
+  claim if @held(component) is some(now) {
+    (old self).held(component) is some(then) and now == then + bytes
   }
+
+  claim every name: Text { name == component or @held(name) == (old self).held(name) }
+  claim every name: Text { @has(name) == (old self).has(name) }
 
   edit output = @running.get(component) else panic("only a running script prints")
   if edit output is :kept(so_far) {
@@ -203,14 +204,13 @@ fn Pool.collect(edit self, component: Str, bytes: [u8]) {
 }
 
 fn Pool.finish(edit self, component: Str, ending: exec.RunResult) {
+  claim every name: Text { @held(name) is none or @held(name) == (old self).held(name) }
   claim @ended.get(component) is some(outcome) and fits(outcome, ending)
   claim every name: Text {
     name == component or @ended.get(name) == (old @ended).get(name)
   }
 
-  claim every name: Text {
-    if (old self).has(name) { @has(name) }
-  }
+  claim every name: Text { @has(name) == (old self).has(name) }
 
   output = @running.swap_remove(component) else panic("only a running script ends")
   outcome: Outcome = match output {
