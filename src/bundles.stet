@@ -9,8 +9,35 @@ pub spec fn all_ended(bundle: Bundle, ended: Outcomes) -> Bool {
   every name in bundle.components { ended.has(name) }
 }
 
+pub spec fn has_every_notice(bundle: Bundle, ended: Outcomes) -> Bool {
+  every name in bundle.components { ended.get(name) is some(:notice(_)) }
+}
+
+// A bundle's file, byte for byte. It's written apart from `render`, so that a slip can't change
+// both.
+pub spec fn file_text(bundle: Bundle, ended: Outcomes) -> [u8] {
+  mark = if has_every_notice(bundle, ended) { "COMPLETE".bytes } else { "INCOMPLETE".bytes }
+  mark
+    + " license notices for ".bytes
+    + bundle.name.bytes
+    + "\n".bytes
+    + bundle.components.flat_map(name => {
+      if ended.get(name) is some(outcome) { section_text(name, outcome) } else { [] }
+    })
+}
+
+spec fn section_text(component: Str, outcome: Outcome) -> [u8] {
+  body = match outcome {
+    :notice(notice) => notice
+    :failed(failure) => "MISSING: its script ".bytes + outcomes.description(failure)
+  }
+
+  text = "\n==== ".bytes + component.bytes + " ====\n".bytes + body
+  if text.last() == '\n' { text } else { text + "\n".bytes }
+}
+
 pub fn is_complete(bundle: Bundle, ended: Outcomes) -> Bool {
-  claim result == every name in bundle.components { ended.get(name) is some(:notice(_)) }
+  claim result == has_every_notice(bundle, ended)
 
   bundle.components.all(name => has_notice(name, ended))
 }
@@ -27,8 +54,7 @@ pub fn render(bundle: Bundle, ended: Outcomes) -> List<u8> {
     == every name in bundle.components { ended.get(name) is some(:notice(_)) }
 
   // After the title there's one section for each component, in the declared order, and no more.
-  claim result
-    == title(bundle, ended) + bundle.components.flat_map(name => section(name, ended[name]))
+  claim result == file_text(bundle, ended)
 
   var file = title(bundle, ended)
   for name in bundle.components { file.append(section(name, ended[name])) }
@@ -41,6 +67,7 @@ fn title(bundle: Bundle, ended: Outcomes) -> List<u8> {
 }
 
 fn section(component: Str, outcome: Outcome) -> List<u8> {
+  claim result == section_text(component, outcome)
   claim if outcome is :notice(notice) {
     result.starts_with("\n==== ".bytes + component.bytes + " ====\n".bytes + notice)
   }

@@ -37,7 +37,23 @@ pub fn judge(ending: exec.RunResult, output: [u8]) -> Outcome {
   :failed(failure)
 }
 
+// What the files and the summary have to say of a failure.
+pub spec fn description(failure: Failure) -> [u8] {
+  match failure {
+    :exit_code(code) => "crashed with exit code ".bytes + signed_decimal(code)
+    :signal(signal) => "crashed with signal ".bytes + signed_decimal(signal)
+    :timed_out => "hung, and was stopped at the time limit".bytes
+    :silent => "printed nothing".bytes
+    :left_processes => "left a process running, so its output may be cut short".bytes
+    :not_started(reason) => "couldn't be started: ".bytes + reason.bytes
+    :too_much_output => "printed more than --max-output allows".bytes
+    :stopped => "was stopped before it finished".bytes
+  }
+}
+
 pub fn Failure.describe(self) -> Text {
+  claim result.bytes == description(self)
+
   match self {
     :exit_code(code) => "crashed with exit code {code}"
     :signal(signal) => "crashed with signal {signal}"
