@@ -15,9 +15,35 @@ pub type Manifest { pub readonly scripts: Map<Text, Text>, pub readonly bundles:
     every name in bundle.components { @scripts.has(name) }
   }
 
+  // An empty bundle would be called complete with no notice in it.
+  claim every bundle in @bundles { not bundle.components.is_empty() }
+
 pub data Invalid { message: Text }
 
+// Whether the manifest has the document's bundles, with their components in the declared order, and
+// the declared script for each component that's in one of them and for no other.
+spec fn Manifest.matches(self, document: Document) -> Bool {
+  declared = document.bundles.entry_list()
+  @bundles.size == declared.size
+    and every index, bundle in @bundles {
+      bundle.name == declared[index].key and bundle.components == declared[index].value
+    }
+    and @runs_only(document.components)
+}
+
+spec fn Manifest.runs_only(self, declared: Map<Text, Text>) -> Bool {
+  every name, script in @scripts {
+    declared.get(name) == script and any bundle in @bundles { bundle.components.has(name) }
+  }
+}
+
 pub fn parse(source: [u8]) -> Manifest {
+  claim if succeeds {
+    any document: Document {
+      json.means_strictly(json.unmarked(source), document) and result.matches(document)
+    }
+  }
+
   document = json.decode_strict<Document>(source) catch e { fail invalid_json(e) }
   if document.bundles.is_empty() { fail Invalid { message: "there are no bundles" } }
   for name, script in document.components { check_component(name, script) }
@@ -25,6 +51,13 @@ pub fn parse(source: [u8]) -> Manifest {
 
   var manifest = Manifest { scripts: Map(), bundles: [] }
   for name, components in document.bundles {
+    invariant manifest.runs_only(document.components)
+    invariant manifest.bundles.size + _rest.size() == document.bundles.size
+    invariant every index, bundle in manifest.bundles {
+      bundle.name == document.bundles.entry_list()[index].key
+        and bundle.components == document.bundles.entry_list()[index].value
+    }
+
     manifest.add(Bundle { name, components }, document.components)
   }
 
@@ -32,6 +65,9 @@ pub fn parse(source: [u8]) -> Manifest {
 }
 
 fn Manifest.add(edit self, take bundle: Bundle, declared: Map<Text, Text>) {
+  claim if succeeds { @bundles == old @bundles + [old bundle] }
+  claim if succeeds and (old self).runs_only(declared) { @runs_only(declared) }
+
   if bundle.components.is_empty() { fail invalid("bundle", bundle.name, "has no components") }
 
   var seen = Set<Text>()
