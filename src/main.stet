@@ -18,15 +18,52 @@ claim before runner.run_all(_, _, _) { runner.run_all never called }
 claim never uses exec.start except [runner.run_all]
 claim never uses Exec.spawn except [exec.start]
 claim before io.save(_, _, _) { runner.run_all returned _ }
-claim never uses files except [files.read, io.make_folders, io.lock, io.save, runner.run_all]
+claim never uses files except [files.read, io.make_folders, io.lock, io.save, exec.start]
 
-// The runner is held to the limits that were typed.
-claim before runner.run_all(_, _, limits) {
-  any cli.read<Options>(_, _, _, _, _) returned options {
-    limits.jobs == options.jobs
-      and limits.timeout == options.timeout
-      and limits.max_output_bytes == options.max_output?.bytes
-  }
+// The manifest is the one that was named, and its scripts run under the limits that were typed.
+claim before manifest.parse(source) {
+  last cli.read<Options>(_, _, _, _, _) returned options
+    and last io.read(path, _) returned contents
+    and path == options.manifest.path()
+    and source == contents
+}
+
+claim before runner.run_all(scripts, _, limits) {
+  last cli.read<Options>(_, _, _, _, _) returned options
+    and last manifest.parse(_) returned plan
+    and identical(scripts, plan.scripts)
+    and limits.jobs == options.jobs
+    and limits.timeout == options.timeout
+    and limits.max_output_bytes == options.max_output?.bytes
+}
+
+// Whatever is saved or printed is the text for that manifest, and for what came of its scripts.
+claim before io.save(path, text, _) {
+  last cli.read<Options>(_, _, _, _, _) returned options
+    and last manifest.parse(_) returned plan
+    and last runner.run_all(_, _, _) returned ended
+    and any bundle in plan.bundles { is_file_of(bundle, ended, options.out.path(), path, text) }
+}
+
+claim before io.write_stdout(text) {
+  last cli.read<Options>(_, _, _, _, _) returned options
+    and last manifest.parse(_) returned plan
+    and last runner.run_all(_, _, _) returned ended
+    and last write_files(_, _, _) returned write_errors
+    and text == summary.summary_text(plan, ended, write_errors)
+    and every bundle in plan.bundles {
+      write_errors.has(bundle.name) or was_saved(bundle, ended, options.out.path())
+    }
+}
+
+claim never uses Stdout except [cli.read, cli.report, io.write_stdout]
+
+spec fn is_file_of(bundle: Bundle, ended: Outcomes, out: Path, path: Path, text: [u8]) -> Bool {
+  path == file_path(bundle, out) and text == bundles.file_text(bundle, ended)
+}
+
+spec fn was_saved(bundle: Bundle, ended: Outcomes, out: Path) -> Bool {
+  any io.save(path, text, _) returned _ { is_file_of(bundle, ended, out, path, text) }
 }
 
 // Runs each component's notice script, and writes one notice file for each bundle.
@@ -62,6 +99,8 @@ ByteSize is FromText {
 }
 
 fn main() -> u8 {
+  claim if result == 0 { run returned 0 }
+
   options = cli.read<Options>("notices") catch e { return cli.report(e) }
 
   // A signal cancels the run, which then needs long enough to stop its scripts.
@@ -80,6 +119,15 @@ fn main() -> u8 {
 }
 
 fn run(options: Options) -> u8 {
+  // A build that goes by the exit code never ships a bundle that lacks a notice or a new file.
+  claim if succeeds and result == 0 {
+    last manifest.parse(_) returned plan
+      and last runner.run_all(_, _, _) returned ended
+      and every bundle in plan.bundles {
+        bundles.has_every_notice(bundle, ended) and was_saved(bundle, ended, options.out.path())
+      }
+  }
+
   plan = manifest.parse(io.read(options.manifest.path()))
   out = options.out.path()
   io.make_folders(out)
@@ -111,16 +159,21 @@ fn run(options: Options) -> u8 {
 // A file that can't be written doesn't hold back the others.
 fn write_files(all: [Bundle], ended: Outcomes, out: Path) -> WriteErrors {
   proved require every bundle in all { bundles.all_ended(bundle, ended) }
+  claim every bundle in all { result.has(bundle.name) or was_saved(bundle, ended, out) }
 
   var errors: WriteErrors = Map()
-  for bundle in all {
-    io.save("{out}/{bundle.name}.NOTICE.txt", bundles.render(bundle, ended)) catch e {
+  for index, bundle in all {
+    invariant every done in all[..index] { errors.has(done.name) or was_saved(done, ended, out) }
+
+    io.save(file_path(bundle, out), bundles.render(bundle, ended)) catch e {
       errors[bundle.name] = "{e.reason}"
     }
   }
 
   errors
 }
+
+fn file_path(bundle: Bundle, out: Path) -> Path { "{out}/{bundle.name}.NOTICE.txt" }
 
 fn report(exit_code: u8, message: Str) -> u8 {
   io.report(exit_code, "notices: {system.unquoted_line(message)}")
