@@ -69,6 +69,27 @@ test "a file that can't be written is reported, and the others are still written
   })
 }
 
+test "files of other names are left alone" {
+  with_example(() => {
+    others: List<Text> = ["out/retired.NOTICE.txt", "out/app.NOTICE.txt.bak", "out/app"]
+    for path in others { write_file(path, "older") }
+    expect run_command(command).exit_code == 0
+    for path in others { expect read_file(path) == "older" }
+  })
+}
+
+test "two components that name the same script each run it once" {
+  with_example(() => {
+    components = `{"x": "a.sh", "y": "a.sh"}`
+    write_file(
+      "bundles.json",
+      "\{\"components\": {components}, \"bundles\": \{\"app\": [\"y\", \"x\"]}}",
+    )
+    expect run_command(command).exit_code == 0
+    expect Exec.calls == [["./a.sh"], ["./a.sh"]]
+  })
+}
+
 test "a bad manifest, folder or option is refused before any script runs" {
   with_example(() => {
     write_file("bad.json", `{"components": {"a": "a.sh"}, "bundles": {"x": ["a", "b"]}}`)
@@ -88,7 +109,8 @@ test "a bad manifest, folder or option is refused before any script runs" {
 }
 
 test "a signal stops the scripts, and leaves the files as they were" {
-  (signal, exit_code) = each((unix.SignalKind.int, 130), (unix.SignalKind.term, 143))
+  (signal, exit_code) =
+    each((unix.SignalKind.int, 130), (unix.SignalKind.term, 143), (unix.SignalKind.hup, 129))
   with_example(() => {
     write_file("out/app.NOTICE.txt", "older")
     process = start_command(command)
@@ -137,6 +159,11 @@ test "whatever fails, a file is never left half written, and success means that 
       expect file == complete_app
     } else {
       expect file == "older" or (file.starts_with("INCOMPLETE") and file.contains("MISSING"))
+    }
+
+    if result.stdout.contains("  app: complete\n") { expect file == complete_app }
+    for script in ["./a.sh", "./b.sh", "./c.sh"] {
+      expect Exec.calls.count(words => words[0] == script) <= 1
     }
   })
 }
@@ -214,6 +241,40 @@ test "each script gets all of --timeout and no more, however long it waited for 
     result = run_command("bundles.json --out out --timeout 10s --jobs {each(1, 2, 5)}")
     expect result.exit_code == 1
     expect result.stdout.contains("  all: INCOMPLETE, missing s0, s2, s4\n")
+  })
+}
+
+test "one failure makes a large bundle incomplete, wherever it is" {
+  with_example(() => {
+    // The later a component is declared, the sooner it ends.
+    var scripts =
+      List.filled_by(40, index => prints("N{index}\n", Duration.from_seconds(40 - index)))
+    failing = each(0, 8, 23, 39)
+    scripts[failing].code = 1
+    install_one_bundle(scripts)
+
+    result = run_command("{command} --jobs 40")
+    expect result.exit_code == 1
+    expect result.stdout == """
+      Complete bundles: 0 of 1
+        all: INCOMPLETE, missing s{failing}
+      Failed extractors: 1 of 40
+        s{failing}: crashed with exit code 1
+
+      """
+
+    var expected = "INCOMPLETE license notices for all\n"
+    for index in 0..40 {
+      body = if index == failing {
+        "MISSING: its script crashed with exit code 1"
+      } else {
+        "N{index}"
+      }
+
+      expected.add("\n==== s{index} ====\n{body}\n")
+    }
+
+    expect read_file("out/all.NOTICE.txt") == expected
   })
 }
 

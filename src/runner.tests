@@ -116,3 +116,11 @@ test "output is read while other scripts are still being started" {
   expect outcome_among_slow_starts(Script { steps: [:stdout(long)] }) is :notice(notice)
     and notice.size == long.size
 }
+
+test "a cancel is noticed while scripts are still being started" {
+  expect tasks.limit_waits(
+    3500ms,
+    () => outcome_among_slow_starts(prints_after(1h)),
+  ) fails Interrupted {}
+  expect Exec.calls.size <= 4 and Exec.signals.has(:term)
+}

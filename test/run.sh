@@ -17,21 +17,23 @@ script killed 'echo half; kill -KILL $$'
 script silent 'cat; echo'
 script hang 'trap "" TERM; echo half; sleep 60 & echo $! > pid; wait'
 script daemon 'echo half; sleep 60 & echo $! > pid'
+script helper '(sleep 0.1; echo "$GREETING from a helper") &'
 
 cat > project/bundles.json <<END
 {
   "components": {
     "slow": "slow/notice", "shared": "$PWD/project/shared/notice", "crash": "crash/notice",
     "killed": "killed/notice", "silent": "silent/notice", "hang": "hang/notice",
-    "daemon": "daemon/notice", "absent": "slow/absent"
+    "daemon": "daemon/notice", "absent": "slow/absent", "helper": "helper/notice"
   },
   "bundles": {
-    "good": ["slow", "shared"],
+    "good": ["slow", "shared", "helper"],
     "bad": ["shared", "crash", "killed", "silent", "hang", "daemon", "absent"]
   }
 }
 END
 
+export GREETING=hello
 code=0
 "$PROGRAM" project/bundles.json --out out --timeout 5s --jobs 8 > summary 2> log || code=$?
 test "$code" = 1
@@ -40,7 +42,7 @@ diff - summary <<END
 Complete bundles: 1 of 2
   good: complete
   bad: INCOMPLETE, missing crash, killed, silent, hang, daemon, absent
-Failed extractors: 6 of 8
+Failed extractors: 6 of 9
   crash: crashed with exit code 3
   killed: crashed with signal 9
   silent: printed nothing
@@ -57,6 +59,9 @@ slow notice
 
 ==== shared ====
 shared notice
+
+==== helper ====
+hello from a helper
 END
 
 test "$(head -n 1 out/bad.NOTICE.txt)" = "INCOMPLETE license notices for bad"
@@ -71,3 +76,11 @@ grep -q '"component":"crash".*"stderr":"no LICENSE.*"exit_code":3' log
 for name in hang daemon; do
   if kill -0 "$(cat "project/$name/pid")" 2> /dev/null; then echo "$name is still running"; exit 1; fi
 done
+
+# A summary that can't be written isn't a success, even if every bundle is complete.
+if test -w /dev/full; then
+  echo '{"components": {"slow": "slow/notice"}, "bundles": {"x": ["slow"]}}' > project/one.json
+  code=0
+  "$PROGRAM" project/one.json --out out --timeout 30s > /dev/full 2> log || code=$?
+  test "$code" = 3
+fi
