@@ -60,6 +60,7 @@ spec fn entry(name: Str, text: [u8]) -> [u8] {
 
 // Everything is listed in the manifest's order, so that two runs can be compared.
 pub fn render(plan: Manifest, ended: Outcomes, write_errors: WriteErrors) -> Text {
+  proved require every name, _ in plan.scripts { ended.has(name) }
   claim result.bytes == summary_text(plan, ended, write_errors)
 
   list_bundles(plan.bundles, ended, write_errors) + list_failures(plan.scripts.keys(), ended)
@@ -97,6 +98,7 @@ fn bundle_status(bundle: Bundle, ended: Outcomes, write_errors: WriteErrors) -> 
 }
 
 fn list_failures(components: [Text], ended: Outcomes) -> Text {
+  proved require every name in components { ended.has(name) }
   claim result.bytes == failures_text(components, ended)
 
   failed = components.count(name => ended.get(name) is some(:failed(_)))
