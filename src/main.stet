@@ -57,6 +57,7 @@ claim before io.write_stdout(text) {
 }
 
 claim never uses Stdout except [cli.read, cli.report, io.write_stdout]
+claim never uses Exit.quit except [cli.read, cli.report]
 
 spec fn is_file_of(bundle: Bundle, ended: Outcomes, out: Path, path: Path, text: [u8]) -> Bool {
   path == file_path(bundle, out) and text == bundles.file_text(bundle, ended)
