@@ -10,6 +10,10 @@
   without end can use up the memory before its time is over.
 - **Is "a time limit per script" one limit, or one for each script?** Here it's one `--timeout`,
   which each script gets in full, counted from its own start.
+- **What should happen if nobody reads the log?** Here no line is dropped, so if standard error is a
+  full pipe, as under a pager, the run waits. Until it's read, rule 6's time limit isn't enforced: a
+  script that runs over but ends cleanly meanwhile is accepted, and one that's waiting to print can be
+  called hung. The other choices are to drop lines, or to queue them in memory for another task.
 
 ## Rules that always hold
 1. A bundle's notices are in the order that I declared, whatever order the scripts finished in.

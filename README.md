@@ -56,24 +56,44 @@ order. This is the example's server.NOTICE.txt:
     MISSING: its script crashed with exit code 1
 
 Standard error gets a line of JSON when each script starts, and another when it ends or times out,
-with its exit status and the last 1,000 bytes of its own errors.
+with its exit status and the last 1,000 bytes of its own errors. Send that to a file or a terminal, and
+not to a pager, since the run can't enforce time limits while its log is held up.
 
 ## What's proved
 
-- A script's output is accepted as a notice exactly when it exited with 0, all of its output was read,
-  and that wasn't only whitespace.
-- A file's text begins with COMPLETE exactly when every component of the bundle has such a notice.
-- After its title, that text is one section for each component, in the bundle's order, and a
-  component's section has its whole notice.
-- No component's script is started twice in a run, and the runner never holds more than `--jobs`
-  running scripts.
-- No file is saved until every component of every bundle has an outcome.
-- The exit code that goes with the summary is 0 exactly when every bundle is complete and no failed
-  write was recorded.
+These hold for any manifest, and for scripts that do anything. Each says where its proof stops.
+
+- **The manifest.** If it's accepted, the run's bundles are those in the file that you named, with
+  their components in the order written, and none is empty. Only components that are in a bundle are
+  run. Which manifests are accepted is only tested.
+- **Once.** A run starts at most one process for each component. Turning the manifest's path into a
+  program and a working folder is only tested.
+- **`--jobs`.** A script is started only while fewer than `--jobs` have been started and not yet seen
+  to end. That all of those slots get used is only tested.
+- **`--timeout`.** Each script is handed to Stet's `children` library with the time limit that you
+  typed, which is never changed. That it's then stopped on time is only tested.
+- **Notices.** A component has a notice only if its own script exited with 0, all of its output was
+  read, and that wasn't only whitespace. The notice is exactly what was read from that script. A script
+  that exited cleanly can only be failed for printing nothing or too much. That it really did is only
+  tested.
+- **Files.** None is saved until every script has been seen to end. What's saved is a title and then one
+  section for each component, in the manifest's order, with its whole notice or else MISSING and its
+  failure. The first word is COMPLETE exactly when every component has a notice. How the file's name
+  is spelled, and that no two bundles share one, are only tested.
+- **The summary.** It calls a bundle complete exactly when every component has a notice and no error
+  was recorded for its file, and then that file was saved. Its counts, its missing components and its
+  failed extractors are exactly those of the run. That a summary is printed at all is only tested.
+- **The exit code.** A run exits with 0 only if every bundle is complete and its file was saved. The
+  other codes, and that a good run does exit with 0, are only tested.
+
+The proofs start from the options as Stet's `cli` library parsed them, and take the word of `children`
+for what each process printed and how it ended.
 
 ## What's only tested
 
-Reading the options and the manifest, collecting each script's output, noticing that it has ended,
-time limits, signals, saving each text under the right name, and what the summary and the log say.
+Besides what's named above: parsing the options, which kind of failure a script is blamed for,
+`--max-output`, signals, keeping a second run out of the folder, replacing a file whole, and the log.
 Those are tested on a simulated machine, against a model and with injected faults, and the scripts in
 test/ run the built program on real processes.
+
+That `children` only reports on a script that's running is checked at run time, by a panic.
