@@ -145,8 +145,7 @@ fn run(options: Options) -> u8 {
     max_output_bytes: options.max_output?.bytes,
   }
 
-  ended = with Log = logging.JsonLogger.new() { runner.run_all(plan.scripts, base, limits) }
-
+  ended = run_scripts(plan.scripts, base, limits)
   write_errors = write_files(plan.bundles, ended, out)
 
   // After a signal that came between two saves, the summary still has to say which files are new.
@@ -155,6 +154,13 @@ fn run(options: Options) -> u8 {
   }
 
   summary.exit_code(plan.bundles, ended, write_errors)
+}
+
+// Time limits are only enforced, and output is only read, while this program is free to run. So
+// nothing here may use a call that stops the whole program, as a print to a full pipe does.
+fn run_scripts(scripts: Map<Text, Text>, base: Str, limits: runner.Limits) -> Outcomes
+    uses programs, tasks, Clock, exec.any_program, system.any_path {
+  with Log = logging.JsonLogger.new() { runner.run_all(scripts, base, limits) }
 }
 
 // A file that can't be written doesn't hold back the others.
