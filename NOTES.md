@@ -10,10 +10,6 @@
   without end can use up the memory before its time is over.
 - **Is "a time limit per script" one limit, or one for each script?** Here it's one `--timeout`,
   which each script gets in full, counted from its own start.
-- **What should happen if nobody reads the log?** Here no line is dropped, so if standard error is a
-  full pipe, as under a pager, the run waits. Until it's read, rule 6's time limit isn't enforced: a
-  script that runs over but ends cleanly meanwhile is accepted, and one that's waiting to print can be
-  called hung. The other choices are to drop lines, or to queue them in memory for another task.
 
 ## Rules that always hold
 1. A bundle's notices are in the order that I declared, whatever order the scripts finished in.
@@ -38,6 +34,8 @@
   counts as failed even if it exited with 0, since its output may be cut short.
 - A script that can't be started counts as failed, and isn't tried again. That includes running out of
   open files under a very large `--jobs`.
+- If standard error is full, as under a pager, the scripts carry on and the log's lines wait in memory,
+  until the next one is logged. None is dropped, so the files aren't written until all have been read.
 - Files are written once all the scripts of the run have ended. Ctrl-C, SIGTERM or SIGHUP before that
   stops the scripts and changes no file. During the writing, it stops that, and the summary is printed.
 - A file is replaced whole or not at all. If it can't be, any older file stays, the summary says

@@ -56,8 +56,7 @@ order. This is the example's server.NOTICE.txt:
     MISSING: its script crashed with exit code 1
 
 Standard error gets a line of JSON when each script starts, and another when it ends or times out,
-with its exit status and the last 1,000 bytes of its own errors. Send that to a file or a terminal, and
-not to a pager, since the run can't enforce time limits while its log is held up.
+with its exit status and the last 1,000 bytes of its own errors.
 
 ## What's proved
 

@@ -5,4 +5,4 @@ limits src/main.stet
   may read anything
   may edit $--out
   may run anything
-  only src/runner may use programs
+  only src/runner, src/log_buffer may use programs  // The log needs it to open standard error.

@@ -9,6 +9,7 @@ import settings
 import sockets
 import system
 import ./bundles { Outcomes }
+import ./log_buffer { LogBuffer }
 import ./manifest { Bundle, Manifest }
 import ./runner
 import ./summary { WriteErrors }
@@ -145,7 +146,13 @@ fn run(options: Options) -> u8 {
     max_output_bytes: options.max_output?.bytes,
   }
 
-  ended = run_scripts(plan.scripts, base, limits)
+  var log = LogBuffer.open()
+  ended = run_scripts(plan.scripts, base, limits, edit log) catch e {
+    log.flush()
+    fail e
+  }
+
+  log.flush()
   write_errors = write_files(plan.bundles, ended, out)
 
   // After a signal that came between two saves, the summary still has to say which files are new.
@@ -158,9 +165,15 @@ fn run(options: Options) -> u8 {
 
 // Time limits are only enforced, and output is only read, while this program is free to run. So
 // nothing here may use a call that stops the whole program, as a print to a full pipe does.
-fn run_scripts(scripts: Map<Text, Text>, base: Str, limits: runner.Limits) -> Outcomes
-    uses programs, tasks, Clock, exec.any_program, system.any_path {
-  with Log = logging.JsonLogger.new() { runner.run_all(scripts, base, limits) }
+fn run_scripts(
+  scripts: Map<Text, Text>,
+  base: Str,
+  limits: runner.Limits,
+  edit log: LogBuffer,
+) -> Outcomes uses programs, tasks, Clock, Log.implement, exec.any_program, system.any_path {
+  with Log = edit log {
+    with Log = logging.JsonLogger.new() { runner.run_all(scripts, base, limits) }
+  }
 }
 
 // A file that can't be written doesn't hold back the others.

@@ -16,6 +16,7 @@ echo '{"components": {"a": "notice"}, "bundles": {"x": ["a"]}}' > bundles.json
 "$PROGRAM" bundles.json --out out --timeout 30s 2> log &
 pid=$!
 for _ in $(seq 300); do test -e started || sleep 0.1; done
+cp log log_so_far
 kill -TERM "$pid"
 code=0
 wait "$pid" || code=$?
@@ -23,3 +24,7 @@ wait "$pid" || code=$?
 test "$code" = 143
 test -e cleaned
 test -z "$(ls -A out)"
+
+# The log is written as the run goes, and says which scripts were stopped.
+grep -q '"msg":"starting","component":"a"' log_so_far
+grep -q '"msg":"stopped","component":"a"' log
