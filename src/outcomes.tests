@@ -1,4 +1,4 @@
-fn verdict(status: exec.ExitStatus, output: Str, complete: Bool = true) -> Text {
+fn verdict(status: exec.ExitStatus, output: [u8], complete: Bool = true) -> Text {
   match judge(exec.RunResult { status, complete }, output) {
     :notice(notice) => "notice: {notice.utf8_lossy()}"
     :failed(failure) => failure.describe()
@@ -11,6 +11,11 @@ test "a clean exit with output is a notice, which is kept as it is" {
 
 test "no output, or only whitespace, is silence" {
   expect verdict(:exited(0), each("", "\n", " \t\r\n")) == "printed nothing"
+}
+
+test "an empty file that was saved with a byte-order mark is silence" {
+  expect verdict(:exited(0), each("\u{feff}", "\u{feff}\r\n")) == "printed nothing"
+  expect verdict(:exited(0), [0xff, 0xfe, '\r', 0, '\n', 0]) == "printed nothing"
 }
 
 test "output doesn't make up for a bad ending" {
