@@ -31,3 +31,36 @@ test "a script that didn't start says why" {
   expect verdict(:failed(:missing), "") == "couldn't be started: no such file or folder"
   expect verdict(:not_runnable, "") == "couldn't be started: it isn't a program, and has no #! line"
 }
+
+type Encoding = utf8 | utf8_with_mark | utf16_le | utf16_be
+
+fn encode(text: Str, encoding: Encoding) -> List<u8> {
+  marked = "\u{feff}{text}"
+  match encoding {
+    :utf8 => copy text.bytes
+    :utf8_with_mark => copy marked.bytes
+    :utf16_le => marked.to_utf16().flat_map(unit => unit.le_bytes())
+    :utf16_be => marked.to_utf16().flat_map(unit => unit.be_bytes())
+  }
+}
+
+const blanks: List<Char> =
+  " \t\r\n\u{b}\u{c}\u{85}\u{a0}\u{2003}\u{200b}\u{2028}\u{3000}".char_list()
+
+test "in each encoding, whitespace is silence, and one visible character makes it a notice" (
+  picks: List<u8>,
+  encoding: Encoding,
+) {
+  blank = picks.map(pick => "{blanks[Int(pick) % blanks.size]}").join("")
+  expect verdict(:exited(0), encode(blank, encoding)) == "printed nothing"
+
+  // In UTF-16, both bytes of the dagger are an ASCII space.
+  visible = each("a", "©", "†", "权", "🄯")
+  output = encode(each("{visible}{blank}", "{blank}{visible}"), encoding)
+  expect judge(exec.RunResult { status: :exited(0), complete: true }, output) == :notice(output)
+}
+
+test "output that's neither UTF-8 nor UTF-16 is a notice" {
+  output: List<u8> = each(concat([[0xa9], " Acme\n"]), [0xff, 0xfe, 'a'], [0xff, 0xfe, 0, 0xd8])
+  expect judge(exec.RunResult { status: :exited(0), complete: true }, output) == :notice(output)
+}

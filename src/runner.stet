@@ -110,7 +110,7 @@ spec fn has_ended(component: Str, outcome: Outcome) -> Bool {
 spec fn fits(outcome: Outcome, ending: exec.RunResult) -> Bool {
   is_clean = ending.status is :exited(0) and ending.complete
   match outcome {
-    :notice(notice) => is_clean and any byte in notice { not byte.is_space() }
+    :notice(notice) => is_clean and not (notice.utf8() is some(text) and text.is_blank())
     :failed(failure) => not is_clean or failure is :silent | :too_much_output
   }
 }
