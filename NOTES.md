@@ -2,7 +2,8 @@
 
 ## Open questions
 - **Is output that's only whitespace "non-empty"?** Here it counts as printing nothing, since
-  `echo "$UNSET"` prints a newline and no notice.
+  `echo "$UNSET"` prints a newline and no notice. That covers Unicode's spaces and a byte-order mark,
+  in UTF-8 or in UTF-16 that begins with one. Any other output is a notice, even a lone NUL byte.
 - **Does an incomplete bundle get a file?** Here it does, under its usual name, so that it replaces
   an older complete one. Its first line says INCOMPLETE.
 - **Should a script's output have a limit by default?** The spec gives none, so there's none unless

@@ -16,14 +16,12 @@ pub type Failure =
 // `output` is all that the script wrote to its standard output.
 pub fn judge(ending: exec.RunResult, output: [u8]) -> Outcome {
   claim (result is :notice(_))
-    == (ending.status is :exited(0)
-      and ending.complete
-      and any byte in output { not byte.is_space() })
+    == (ending.status is :exited(0) and ending.complete and not is_blank(output))
   claim if result is :notice(notice) { notice == output }
 
   failure: Failure = match ending.status {
     :exited(0) if not ending.complete => :left_processes
-    :exited(0) if output.all(byte => byte.is_space()) => :silent
+    :exited(0) if is_blank(output) => :silent
     :exited(0) => return :notice(output)
     :exited(code) => :exit_code(code)
     :killed(signal) => :signal(signal)
@@ -35,6 +33,21 @@ pub fn judge(ending: exec.RunResult, output: [u8]) -> Outcome {
   }
 
   :failed(failure)
+}
+
+// Whether it's only whitespace and byte-order marks, in UTF-8 or in UTF-16 that begins with a mark.
+fn is_blank(output: [u8]) -> Bool {
+  claim if output.utf8() is some(text) { result == text.is_blank() }
+
+  if output.utf8() is some(text) { return text.is_blank() }
+  if output.size % 2 != 0 { return false }
+
+  units = output.load_le16s(unit => unit)
+  match units.first() {
+    some(0xfeff) => Text.from_utf16(units).is_blank()
+    some(0xfffe) => Text.from_utf16(units.map(unit => unit.swap_bytes())).is_blank()
+    else => false
+  }
 }
 
 // What the files and the summary have to say of a failure.
