@@ -80,6 +80,14 @@ test "each start, exit and timeout is logged" {
   ]
 }
 
+test "the log has the very end of a script's errors, in any encoding" {
+  // This is the last 1,000 bytes of Latin-1 text, or of UTF-8 that's cut inside a character.
+  earlier: List<u8> = each(List.filled(990, u8(0xe9)), concat([[0xa9], "é".repeat(494), " "]))
+  ending = exec.RunResult { status: :exited(1), error: concat([earlier, "no LICENSE"]) }
+  log_ending("a", ending, :failed(:exit_code(1)))
+  expect Log.lines[0].ends_with(`no LICENSE" exit_code=1`)
+}
+
 // A real start takes a millisecond or so, which adds up when `jobs` is in the thousands. A fake one
 // takes no time, so this makes its line in the log take a second.
 type SlowStarts {}
