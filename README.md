@@ -56,7 +56,7 @@ order. This is the example's server.NOTICE.txt:
     MISSING: its script crashed with exit code 1
 
 Standard error gets a line of JSON when each script starts, and another when it ends or times out,
-with its exit status and the last 1,000 bytes of its own errors.
+with its exit status and the end of its own errors, up to 1,000 bytes.
 
 ## What's proved
 

@@ -22,6 +22,9 @@ pub const grace = 1s
 // How long a script's helpers, such as a `tee`, have to finish after the script itself has exited.
 const linger = 1s
 
+// The log cuts the end off a longer field, and the end of a script's errors says why it failed.
+const max_logged_bytes = 1000
+
 // What a running script has printed so far. None of it is kept once it's over the limit.
 type Output = kept(List<u8>) | too_large
 
@@ -225,7 +228,9 @@ fn Pool.finish(edit self, component: Str, ending: exec.RunResult) {
 fn log_ending(component: Str, ending: exec.RunResult, outcome: Outcome) {
   var fields: List<(LogLine, LogLine)> = [("component", "{component}")]
   if outcome is :failed(failure) { fields.push(("problem", "{failure.describe()}")) }
-  if not ending.error.is_empty() { fields.push(("stderr", "{ending.error.utf8_lossy()}")) }
+  if not ending.error.is_empty() {
+    fields.push(("stderr", "{ending.error.utf8_lossy().last_bytes(max_logged_bytes)}"))
+  }
 
   level: logging.Level = if outcome is :notice(_) { :info } else { :warn }
   match ending.status {
