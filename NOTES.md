@@ -8,9 +8,18 @@
   an older complete one. Its first line says INCOMPLETE.
 - **Should a script's output have a limit by default?** The spec gives none, so there's none unless
   `--max-output` is passed. Output is held in memory, so without that option a script that prints
-  without end can use up the memory before its time is over.
+  without end can use up the memory before its time is over, and then no file is written. `yes` takes
+  over 1 GB a second.
 - **Is "a time limit per script" one limit, or one for each script?** Here it's one `--timeout`,
   which each script gets in full, counted from its own start.
+- **What should suspending a run do, as Ctrl-Z does?** Here the scripts carry on unwatched, so rule 6's
+  time limit isn't enforced: one that runs over but ends cleanly meanwhile is accepted, and one that's
+  waiting to print can be called hung. The alternative is to suspend them and their clocks too.
+- **Has a script that leaves a daemon running, as Gradle does, "exited cleanly"?** Here it hasn't, even if
+  the daemon can't add to its output. The alternative is to stop the daemon and accept the notice.
+- **Should a script wait for its turn when open files run out?** Here it fails, and so can all that come
+  after it. Under a hard limit of 1,024, that starts at about `--jobs 200`. The alternative is to try it
+  again once another has ended.
 
 ## Rules that always hold
 1. A bundle's notices are in the order that I declared, whatever order the scripts finished in.
@@ -32,13 +41,16 @@
 - A notice is copied byte for byte, in any encoding. A newline is added if it doesn't end with one.
 - At its time limit, a script and all that it started get SIGTERM, and SIGKILL a second later.
 - A process that a script leaves behind has a second to finish. After that it's killed, and the script
-  counts as failed even if it exited with 0, since its output may be cut short.
-- A script that can't be started counts as failed, and isn't tried again. That includes running out of
-  open files under a very large `--jobs`.
+  counts as failed even if it exited with 0, since its output may be cut short. If the time limit comes
+  in that second, the script counts as hung.
+- A script that reads from the terminal, as to ask for a password, is stopped and counts as failed.
+- A script that can't be started counts as failed, and isn't tried again.
 - If standard error is full, as under a pager, the scripts carry on and the log's lines wait in memory,
   until the next one is logged. None is dropped, so the files aren't written until all have been read.
 - Files are written once all the scripts of the run have ended. Ctrl-C, SIGTERM or SIGHUP before that
   stops the scripts and changes no file. During the writing, it stops that, and the summary is printed.
 - A file is replaced whole or not at all. If it can't be, any older file stays, the summary says
   NOT WRITTEN, and the other files are still written. Files of other names are never touched.
+- A bundle's file that's a symbolic link is NOT WRITTEN. If the manifest is a link, its scripts' paths
+  start from the link's folder.
 - A second run is refused while another is using the same output folder.

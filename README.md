@@ -71,10 +71,10 @@ These hold for any manifest, and for scripts that do anything. Each says where i
   to end. That all of those slots get used is only tested.
 - **`--timeout`.** Each script is handed to Stet's `children` library with the time limit that you
   typed, which is never changed. That it's then stopped on time is only tested.
-- **Notices.** A component has a notice only if its own script exited with 0, all of its output was
-  read, and that wasn't only whitespace. The notice is exactly what was read from that script. A script
-  that exited cleanly can only be failed for printing nothing or too much. That it really did is only
-  tested.
+- **Notices.** A component has a notice only if its own script exited with 0 and all of its output was
+  read. The notice is exactly that output, and if it's UTF-8, it isn't only whitespace. A script that
+  ended that way can only be failed for printing nothing or too much. That it really did is only
+  tested, and so is spotting blank output in UTF-16.
 - **Files.** None is saved until every script has been seen to end. What's saved is a title and then one
   section for each component, in the manifest's order, with its whole notice or else MISSING and its
   failure. The first word is COMPLETE exactly when every component has a notice. How the file's name
