@@ -1,22 +1,10 @@
 # Notes
 
 ## Open questions
-- **Is output that's only whitespace "non-empty"?** Here it counts as printing nothing, since
-  `echo "$UNSET"` prints a newline and no notice. That covers Unicode's spaces and a byte-order mark,
-  in UTF-8 or in UTF-16 that begins with one. Any other output is a notice, even a lone NUL byte.
-- **Does an incomplete bundle get a file?** Here it does, under its usual name, so that it replaces
-  an older complete one. Its first line says INCOMPLETE.
 - **Should a script's output have a limit by default?** The spec gives none, so there's none unless
   `--max-output` is passed. Output is held in memory, so without that option a script that prints
   without end can use up the memory before its time is over, and then no file is written. `yes` takes
   over 1 GB a second.
-- **Is "a time limit per script" one limit, or one for each script?** Here it's one `--timeout`,
-  which each script gets in full, counted from its own start.
-- **What should suspending a run do, as Ctrl-Z does?** Here the scripts carry on unwatched, so rule 6's
-  time limit isn't enforced: one that runs over but ends cleanly meanwhile is accepted, and one that's
-  waiting to print can be called hung. The alternative is to suspend them and their clocks too.
-- **Has a script that leaves a daemon running, as Gradle does, "exited cleanly"?** Here it hasn't, even if
-  the daemon can't add to its output. The alternative is to stop the daemon and accept the notice.
 - **Should a script wait for its turn when open files run out?** Here it fails, and so can all that come
   after it. Under a hard limit of 1,024, that starts at about `--jobs 200`. The alternative is to try it
   again once another has ended.
@@ -28,7 +16,8 @@
 4. A script that fails, hangs or prints nothing makes every bundle that contains it incomplete, and
    no other bundle.
 5. A bundle's file is written only after all of its scripts have ended.
-6. No more scripts run at once than I allowed, and one that hangs is stopped at its time limit.
+6. No more scripts run at once than I allowed, and one that hangs is stopped at its time limit, unless
+   the run is suspended (see README.md).
 
 ## Other rules
 - A manifest is refused, before any script runs, if it has no bundles, an empty bundle, a component
@@ -37,6 +26,11 @@
   bundles' names can't differ only in case, since they would share a file on some disks.
 - Scripts start in the order that the bundles first name them. A component that's in no bundle isn't
   run. Two components that name the same script each run it once.
+- Blank output is printing nothing. That covers Unicode's spaces and a byte-order mark, in UTF-8 or in
+  UTF-16 that begins with one. Any other output is a notice, even a lone NUL byte.
+- An incomplete bundle gets a file marked INCOMPLETE, under its usual name, so that it replaces an
+  older complete one.
+- `--timeout` is one limit, which each script gets in full, counted from its own start.
 - What a failed script printed is left out of the files, since it may be only part of a notice.
 - A notice is copied byte for byte, in any encoding. A newline is added if it doesn't end with one.
 - At its time limit, a script and all that it started get SIGTERM, and SIGKILL a second later.

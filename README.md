@@ -42,6 +42,13 @@ A script is any executable file, named by a path that's absolute or starts from 
 It runs in its own folder, with your environment, no arguments and no input, and prints its notice on
 standard output. It has all your rights, so use only a manifest that you trust.
 
+A script that leaves a daemon running fails, even if it exits with 0, and the daemon is killed. So a
+tool that starts one has to be run without it, as with Gradle's `--no-daemon`.
+
+A suspended run, as after Ctrl-Z, doesn't watch its scripts, which carry on. One that runs over its
+time limit but ends cleanly meanwhile is accepted, and a healthy one that's waiting to print can be
+called hung.
+
 ## What it writes
 
 A file's first word is COMPLETE or INCOMPLETE. A section follows for each component, in the bundle's
