@@ -244,6 +244,36 @@ test "each script gets all of --timeout and no more, however long it waited for 
   })
 }
 
+test "a script that's refused for lack of open files is started once another has ended" {
+  with_example(() => {
+    process = start_command("{command} --jobs 2")
+
+    // b ends after 10s, and then there's no room for c until a ends too.
+    wait(5s)
+    Exec.spawn.answer_next(:failed(:too_many))
+    wait(20s)
+    expect Exec.calls == [["./a.sh"], ["./b.sh"]]
+    expect process.wait_for_exit(1m) == 0
+    expect Exec.calls == [["./a.sh"], ["./b.sh"], ["./c.sh"]]
+  })
+}
+
+test "a signal stops a run in which a script is waiting for room" {
+  with_example(() => {
+    process = start_command("{command} --jobs 2")
+    wait(5s)
+    Exec.spawn.answer_next(:failed(:too_many))
+    wait(10s)
+    process.signal(:term)
+    expect process.wait_for_exit(5s) == 143
+    expect Exec.calls == [["./a.sh"], ["./b.sh"]] and Exec.signals.has(:term)
+    expect process.stderr().contains(`"msg":"stopped","component":"a"`)
+    expect not process.stderr().contains(`"component":"c"`)
+    expect process.stderr().ends_with("notices: interrupted, so no file was written\n")
+    expect read_file("out/app.NOTICE.txt") is none
+  })
+}
+
 test "one failure makes a large bundle incomplete, wherever it is" {
   with_example(() => {
     // The later a component is declared, the sooner it ends.
