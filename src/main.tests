@@ -387,6 +387,53 @@ test "a run matches a model that knows nothing of timing" (
   })
 }
 
+data LogEntry { msg: Text, component: Text, problem: Text? }
+
+LogEntry is json.Json
+
+type ShortList = List<Seconds> where it.size <= 8
+
+test "whenever files run short, a script only fails for it if no other is running" (
+  durations: ShortList,
+  shortages: ShortList,
+  jobs: FewJobs,
+) {
+  with_example(() => {
+    // The time limit is only just enough for the slowest, so none of it can go on waiting.
+    scripts = (durations + [9, 3, 9]).map(seconds => prints("MIT", Duration.from_seconds(seconds)))
+    install_one_bundle(scripts)
+    process = start_command("bundles.json --out out --timeout 9500ms --jobs {jobs}")
+    for seconds in shortages {
+      wait(Duration.from_seconds(seconds) / 2)
+      Exec.spawn.answer_next(:failed(:too_many))
+    }
+
+    exit_code = process.wait_for_exit(5m)
+    var started = List<Text>(), running = Set<Text>(), ran = List<Text>()
+    for line in process.stderr().lines() {
+      LogEntry { msg, component, problem } = json.decode<LogEntry>(line)
+      if msg == "starting" {
+        started.push(component)
+        running.add(component)
+        expect running.size <= jobs
+        continue
+      }
+
+      expect running.swap_remove(component)
+      if problem is none {
+        ran.push(component)
+      } else {
+        expect problem == "couldn't be started: too many files are open" and running.is_empty()
+      }
+    }
+
+    expect started == List.filled_by(scripts.size, index => "s{index}") and running.is_empty()
+    expect Exec.calls.map(words => copy words[0])
+      == started.filter(name => ran.has(name)).map(name => "./{name}")
+    expect exit_code == if ran.size == scripts.size { 0 } else { 1 }
+  })
+}
+
 test "every script of a bundle has ended before its file is written" {
   with_example(() => {
     // A recorded wait doesn't say which script it was for, so each one ends in a way of its own:

@@ -61,6 +61,11 @@ pub fn run_all(scripts: Map<Text, Text>, base: Str, limits: Limits) -> Outcomes 
   claim if succeeds { start_script.calls.size == Children<Text>.add.calls.size }
   claim never uses Children.set_time_limit
 
+  // No script is failed for lack of open files while another, which holds some, is still running.
+  claim before Children<Text>.add(_, _, started, _, _) {
+    if started is :failed(:too_many) { Children<Text>.add.calls.size == Pool.finish.calls.size }
+  }
+
   // Every script has ended, and a notice is exactly what its own script printed.
   claim if succeeds {
     every component, _ in scripts { result.has(component) }
