@@ -5,13 +5,11 @@
   `--max-output` is passed. Output is held in memory, so without that option a script that prints
   without end can use up the memory before its time is over, and then no file is written. `yes` takes
   over 1 GB a second.
-- **Should a script wait for its turn when open files run out?** Here it fails, and so can all that come
-  after it. Under a hard limit of 1,024, that starts at about `--jobs 200`. The alternative is to try it
-  again once another has ended.
 
 ## Rules that always hold
 1. A bundle's notices are in the order that I declared, whatever order the scripts finished in.
-2. A component's script runs at most once in a run, however many bundles share it.
+2. A component's script runs at most once in a run, however many bundles share it, and however long it
+   waited for room.
 3. A bundle is called complete only if every one of its scripts exited cleanly and printed something.
 4. A script that fails, hangs or prints nothing makes every bundle that contains it incomplete, and
    no other bundle.
@@ -38,7 +36,11 @@
   counts as failed even if it exited with 0, since its output may be cut short. If the time limit comes
   in that second, the script counts as hung.
 - A script that reads from the terminal, as to ask for a password, is stopped and counts as failed.
-- A script that can't be started counts as failed, and isn't tried again.
+- A script that can't be started for lack of open files is tried again each time that another ends, and
+  those after it wait too. Only if no other is running does it fail. One that can't be started for any
+  other reason fails at once, and isn't tried again.
+- A script's starting line is logged when it starts or finally fails to, so one that's still waiting for
+  room when a signal stops the run has no line.
 - If standard error is full, as under a pager, the scripts carry on and the log's lines wait in memory,
   until the next one is logged. None is dropped, so the files aren't written until all have been read.
 - Files are written once all the scripts of the run have ended. Ctrl-C, SIGTERM or SIGHUP before that

@@ -18,7 +18,7 @@ One of the example's scripts fails on purpose, so that exits with 1 and prints:
 |-|-|
 | `-o`, `--out FOLDER` | Where to write each `BUNDLE.NOTICE.txt`. Required |
 | `-t`, `--timeout DURATION` | The time limit for each script, such as `30s` or `5m`. Required |
-| `-j`, `--jobs N` | How many scripts to run at once, 4 by default |
+| `-j`, `--jobs N` | The most scripts to run at once, 4 by default. If open files run short, the next script waits for room, and its time limit counts from its real start |
 | `--max-output SIZE` | Stop and fail a script that prints more than this, such as `64M`. Output is held in memory, and by default has no limit |
 
 The exit code is 0 if every bundle is complete, 1 if one isn't, 2 if the options, the manifest or the
@@ -72,10 +72,14 @@ These hold for any manifest, and for scripts that do anything. Each says where i
 - **The manifest.** If it's accepted, the run's bundles are those in the file that you named, with
   their components in the order written, and none is empty. Only components that are in a bundle are
   run. Which manifests are accepted is only tested.
-- **Once.** A run starts at most one process for each component. Turning the manifest's path into a
-  program and a working folder is only tested.
+- **Once.** A run starts at most one process for each component. A start is only tried again if it was
+  refused for lack of open files. Turning the manifest's path into a program and a working folder is
+  only tested.
 - **`--jobs`.** A script is started only while fewer than `--jobs` have been started and not yet seen
   to end. That all of those slots get used is only tested.
+- **Waiting for room.** A start that's refused for lack of open files only becomes the script's outcome
+  if every script before it has been seen to end. That it's tried again as soon as one ends, and keeps
+  its place in the order, is only tested.
 - **`--timeout`.** Each script is handed to Stet's `children` library with the time limit that you
   typed, which is never changed. That it's then stopped on time is only tested.
 - **Notices.** A component has a notice only if its own script exited with 0 and all of its output was
@@ -93,7 +97,8 @@ These hold for any manifest, and for scripts that do anything. Each says where i
   other codes, and that a good run does exit with 0, are only tested.
 
 The proofs start from the options as Stet's `cli` library parsed them, and take the word of `children`
-for what each process printed and how it ended.
+for what each process printed and how it ended, and of `exec` that a script which it refused for lack of
+open files didn't run.
 
 ## What's only tested
 

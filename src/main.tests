@@ -258,6 +258,33 @@ test "a script that's refused for lack of open files is started once another has
   })
 }
 
+test "a script waits for just as many endings as it needs, and then --jobs are used again" {
+  with_example(() => {
+    seconds = [10, 20, 30, 50, 10, 10, 10]
+    install_one_bundle(seconds.map(count => prints("MIT", Duration.from_seconds(count))))
+    process = start_command("{command} --jobs 4")
+    wait(5s)
+    for _ in 0..2 { Exec.spawn.answer_next(:failed(:too_many)) }
+    wait(24s)
+    expect Exec.calls.size == 4
+    wait(2s)
+    expect Exec.calls.size == 7
+    expect process.wait_for_exit(1m) == 0
+  })
+}
+
+test "a script that can't be started for another reason fails at once, though others are running" {
+  reason = each(system.FsError.busy, :other, :denied, :missing)
+  with_example(() => {
+    process = start_command("{command} --jobs 2")
+    wait(5s)
+    Exec.spawn.answer_next(:failed(reason))
+    expect process.wait_for_exit(26s) == 1
+    expect process.stdout().ends_with("of 3\n  c: couldn't be started: {reason}\n")
+    expect Exec.calls == [["./a.sh"], ["./b.sh"]]
+  })
+}
+
 test "a signal stops a run in which a script is waiting for room" {
   with_example(() => {
     process = start_command("{command} --jobs 2")

@@ -39,26 +39,26 @@ type Pool {
 // `scripts` has each component's script, by a path that's absolute or starts from `base`.
 pub fn run_all(scripts: Map<Text, Text>, base: Str, limits: Limits) -> Outcomes {
   // No component is started twice, or with any script but its own.
-  claim before start_script(component) { start_script(component) never called }
-  claim before start_script(component, path) {
+  claim before Pool.start(_, component, _) { Pool.start(_, component, _) never called }
+  claim before Pool.start(_, component, path) {
     scripts.get(component) is some(script) and path == locate(script, base)
   }
 
-  claim never uses exec.start except [start_script]
+  claim never uses exec.start except [Pool.start]
 
-  // This counts the processes that were really started and seen to end, and not the pool's notes.
-  claim before exec.start(_, _) { exec.start.calls.size - Pool.finish.calls.size < limits.jobs }
+  // This counts the scripts that were really started and seen to end, and not the pool's notes.
+  claim before Pool.start(_, _, _) { Pool.start.calls.size - Pool.finish.calls.size < limits.jobs }
   claim before Pool.finish(_, component, _) {
     last Children<Text>.next(_) returned some(:exited(key, _)) and key == component
   }
 
   // Each script is put under the time limit, by its own name, before the next one starts.
   claim before Children<Text>.add(_, key, _, timeout, _) {
-    last start_script(component, _) returned _ and key == component and timeout == limits.timeout
+    last Pool.start(_, component, _) returned _ and key == component and timeout == limits.timeout
   }
 
-  claim before start_script(_, _) { start_script.calls.size == Children<Text>.add.calls.size }
-  claim if succeeds { start_script.calls.size == Children<Text>.add.calls.size }
+  claim before Pool.start(_, _, _) { Pool.start.calls.size == Children<Text>.add.calls.size }
+  claim if succeeds { Pool.start.calls.size == Children<Text>.add.calls.size }
   claim never uses Children.set_time_limit
 
   // No script is failed for lack of open files while another, which holds some, is still running.
@@ -90,14 +90,15 @@ pub fn run_all(scripts: Map<Text, Text>, base: Str, limits: Limits) -> Outcomes 
       if pool.has(name) { not _rest.has(name) }
     }
 
-    invariant exec.start.calls.size == pool.running.size + Pool.finish.calls.size
+    invariant Pool.start.calls.size == pool.running.size + Pool.finish.calls.size
     invariant every name, outcome in pool.ended { has_ended(name, outcome) }
     invariant every name: Text {
       if pool.held(name) is some(bytes) { bytes == printed_by(name) }
     }
 
     pool.wait_until_at_most(limits.jobs - 1)
-    pool.add(component, start_script(component, locate(script, base)))
+    started = pool.start(component, locate(script, base))
+    pool.add(component, started)
 
     // Output is only read, and time limits are only enforced, in a wait. With many jobs, a round of
     // starts can take longer than the time limit.
@@ -134,11 +135,35 @@ fn locate(script: Str, base: Str) -> Text {
   if script.starts_with("/") { script } else { "{base}/{script}" }
 }
 
-// A script runs in its own folder, so that it works whichever manifest names it.
-fn start_script(component: Str, path: Str) -> exec.StartResult {
-  claim exec.start.calls.size == 1
+// If open files have run short, this tries again each time that another script ends and frees some.
+fn Pool.start(edit self, component: Str, path: Str) -> exec.StartResult {
+  // Only a start that was refused for that reason is repeated. After some others, as with :busy,
+  // the script may have run.
+  claim before exec.start(_, _) {
+    every exec.start(_, _) returned earlier { earlier is :failed(:too_many) }
+  }
+
+  claim if succeeds {
+    last exec.start(_, _) returned latest and identical(latest, result)
+  }
+
+  claim if succeeds and result is :failed(:too_many) { @running.is_empty() }
+  claim @follows(old self)
+
+  var started = try_to_start(path)
+  while started is :failed(:too_many) and not @running.is_empty() {
+    invariant @follows(old self)
+
+    @wait_until_at_most(@running.size - 1)
+    started = try_to_start(path)
+  }
 
   logging.info("starting", [("component", "{component}"), ("script", "{path}")])
+  started
+}
+
+// A script runs in its own folder, so that it works whichever manifest names it.
+fn try_to_start(path: Str) -> exec.StartResult {
   (folder, some(file_name)) = path.cut_last('/') else panic("a located script has a folder")
   options = exec.Start {
     output: :pipe,

@@ -50,6 +50,18 @@ test "a script that hangs and ignores SIGTERM is killed, and the next one runs" 
   expect (Clock.monotonic() - began).seconds() == 11
 }
 
+test "with no other script running, one that's refused for lack of open files fails at once" {
+  Exec.register("./b", prints_after(0s))
+  Exec.spawn.answer_next(:failed(:too_many))
+  _ = run_named(["a", "b"])
+  expect Log.lines == [
+    `info: starting component="a" script="./a"`,
+    `warn: not started component="a" problem="couldn't be started: too many files are open"`,
+    `info: starting component="b" script="./b"`,
+    `info: exited component="b" exit_code=0`,
+  ]
+}
+
 test "a script runs in its own folder" {
   (script, folder) = each(("x", "conf/"), ("../team/x", "conf/../team/"), ("/x", "/"))
   Exec.register("./x", prints_after(0s))

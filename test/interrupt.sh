@@ -15,7 +15,7 @@ echo '{"components": {"a": "notice"}, "bundles": {"x": ["a"]}}' > bundles.json
 
 "$PROGRAM" bundles.json --out out --timeout 30s 2> log &
 pid=$!
-for _ in $(seq 300); do test -e started || sleep 0.1; done
+for _ in $(seq 300); do test -e started && test -s log || sleep 0.1; done
 cp log log_so_far
 kill -TERM "$pid"
 code=0
