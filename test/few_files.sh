@@ -28,3 +28,21 @@ expect_complete 600 1024 256
 
 # A start opens several files, and each of these limits refuses a different one.
 for open_files in 40 41 42 43 44; do expect_complete 12 "$open_files" 12; done
+
+# A script that's missing still fails, and takes no other with it.
+cat > bundles.json <<END
+{
+  "components": {"zlib": "healthy", "gone": "gone.sh", "icons": "healthy"},
+  "bundles": {"desktop": ["zlib", "gone", "icons"], "server": ["icons", "zlib"]}
+}
+END
+code=0
+"$PROGRAM" bundles.json --out out --timeout 20s --jobs 600 > summary 2> log || code=$?
+test "$code" = 1
+diff - summary <<END
+Complete bundles: 1 of 2
+  desktop: INCOMPLETE, missing gone
+  server: complete
+Failed extractors: 1 of 3
+  gone: couldn't be started: no such file or folder
+END
