@@ -36,6 +36,13 @@ type Pool {
 }
   claim @running.size <= @limits.jobs
 
+  // However much a script prints, what's held of it has a limit.
+  claim every _, output in @running {
+    if output is :kept(bytes) {
+      @limits.max_output_bytes is some(limit) and bytes.size <= limit
+    }
+  }
+
 // `scripts` has each component's script, by a path that's absolute or starts from `base`.
 pub fn run_all(scripts: Map<Text, Text>, base: Str, limits: Limits) -> Outcomes {
   // No component is started twice, or with any script but its own.
