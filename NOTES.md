@@ -1,10 +1,7 @@
 # Notes
 
 ## Open questions
-- **Should a script's output have a limit by default?** The spec gives none, so there's none unless
-  `--max-output` is passed. Output is held in memory, so without that option a script that prints
-  without end can use up the memory before its time is over, and then no file is written. `yes` takes
-  over 1 GB a second.
+None.
 
 ## Rules that always hold
 1. A bundle's notices are in the order that I declared, whatever order the scripts finished in.
@@ -16,6 +13,7 @@
 5. A bundle's file is written only after all of its scripts have ended.
 6. No more scripts run at once than I allowed, and one that hangs is stopped at its time limit, unless
    the run is suspended (see README.md).
+7. Output that was cut short at a limit is never used as a notice.
 
 ## Other rules
 - A manifest is refused, before any script runs, if it has no bundles, an empty bundle, a component

@@ -19,7 +19,7 @@ One of the example's scripts fails on purpose, so that exits with 1 and prints:
 | `-o`, `--out FOLDER` | Where to write each `BUNDLE.NOTICE.txt`. Required |
 | `-t`, `--timeout DURATION` | The time limit for each script, such as `30s` or `5m`. Required |
 | `-j`, `--jobs N` | The most scripts to run at once, 4 by default. If open files run short, the next script waits for room, and its time limit counts from its real start |
-| `--max-output SIZE` | Stop and fail a script that prints more than this, such as `64M`. Output is held in memory, and by default has no limit |
+| `--max-output SIZE` | Stop and fail a script that prints more than this, `64M` (67,108,864 bytes) by default. The limit is for each script, and output is held in memory |
 
 The exit code is 0 if every bundle is complete, 1 if one isn't, 2 if the options, the manifest or the
 folder were refused, and 3 if a file or the summary couldn't be written.
@@ -82,6 +82,8 @@ These hold for any manifest, and for scripts that do anything. Each says where i
   its place in the order, is only tested.
 - **`--timeout`.** Each script is handed to Stet's `children` library with the time limit that you
   typed, which is never changed. That it's then stopped on time is only tested.
+- **`--max-output`.** No more than that is kept of what a running script has printed. Its default, and
+  that a script which prints more is stopped, are only tested.
 - **Notices.** A component has a notice only if its own script exited with 0 and all of its output was
   read. The notice is exactly that output, and if it's UTF-8, it isn't only whitespace. A script that
   ended that way can only be failed for printing nothing or too much. That it really did is only
@@ -103,7 +105,7 @@ open files didn't run.
 ## What's only tested
 
 Besides what's named above: parsing the options, which kind of failure a script is blamed for,
-`--max-output`, signals, keeping a second run out of the folder, replacing a file whole, and the log.
+signals, keeping a second run out of the folder, replacing a file whole, and the log.
 Those are tested on a simulated machine, against a model and with injected faults, and the scripts in
 test/ run the built program on real processes.
 

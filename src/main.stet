@@ -35,7 +35,7 @@ claim before runner.run_all(scripts, _, limits) {
     and identical(scripts, plan.scripts)
     and limits.jobs == options.jobs
     and limits.timeout == options.timeout
-    and limits.max_output_bytes == options.max_output?.bytes
+    and limits.max_output_bytes == options.max_output.bytes
 }
 
 // Whatever is saved or printed is the text for that manifest, and for what came of its scripts.
@@ -71,10 +71,10 @@ spec fn was_saved(bundle: Bundle, ended: Outcomes, out: Path) -> Bool {
 // Runs each component's notice script, and writes one notice file for each bundle.
 data Options {
   manifest: cli.File,
-  out: cli.File,          // where to write BUNDLE.NOTICE.txt
-  timeout: Timeout,       // the time limit for each script, such as 30s or 5m
-  jobs: runner.Jobs = 4,  // how many scripts to run at once
-  max_output: ByteSize?,  // stop a script that prints more than this, such as 64M
+  out: cli.File,                              // where to write BUNDLE.NOTICE.txt
+  timeout: Timeout,                           // the time limit for each script, such as 30s or 5m
+  jobs: runner.Jobs = 4,                      // how many scripts to run at once
+  max_output: ByteSize = default_max_output,  // stop a script that prints more than this
 }
 
 Options is cli.Cli {
@@ -87,10 +87,15 @@ Options is cli.Cli {
 
 type Timeout = Duration where it > 0s, "must be more than 0s"
 
-data ByteSize { bytes: Int }
+data ByteSize { bytes: runner.ByteCount }
+
+const mebibyte = 1 << 20
+const default_max_output = ByteSize { bytes: 64 * mebibyte }
 
 ByteSize is Shown {
-  fn text(self) -> Text { "{@bytes}" }
+  fn text(self) -> Text {
+    if @bytes % mebibyte == 0 { "{@bytes / mebibyte}M" } else { "{@bytes}" }
+  }
 }
 
 ByteSize is FromText {
@@ -143,7 +148,7 @@ fn run(options: Options) -> u8 {
   limits = runner.Limits {
     jobs: options.jobs,
     timeout: options.timeout,
-    max_output_bytes: options.max_output?.bytes,
+    max_output_bytes: options.max_output.bytes,
   }
 
   var log = LogBuffer.open()

@@ -185,6 +185,13 @@ test "a script that prints over --max-output is stopped, and fails even if it ex
   })
 }
 
+test "--help gives the default of --max-output" {
+  with_example(() => {
+    help = run_command("--help").stdout
+    expect help.contains("stop a script that prints more than this (64M by default)\n")
+  })
+}
+
 // Replaces bundles.json with one bundle, "all", whose components s0, s1 and so on run these
 // scripts.
 fn install_one_bundle(scripts: [Script]) {

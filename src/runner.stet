@@ -10,8 +10,9 @@ import ./bundles { Outcomes }
 import ./outcomes { Outcome }
 
 pub type Jobs = Int where it >= 1
+pub type ByteCount = Int where it >= 0
 
-pub data Limits { jobs: Jobs, timeout: Duration, max_output_bytes: Int? = none }
+pub data Limits { jobs: Jobs, timeout: Duration, max_output_bytes: ByteCount }
 
 // The task was canceled, and the scripts that were running have been stopped.
 pub data Interrupted {}
@@ -38,9 +39,7 @@ type Pool {
 
   // However much a script prints, what's held of it has a limit.
   claim every _, output in @running {
-    if output is :kept(bytes) {
-      @limits.max_output_bytes is some(limit) and bytes.size <= limit
-    }
+    if output is :kept(bytes) { bytes.size <= @limits.max_output_bytes }
   }
 
 // `scripts` has each component's script, by a path that's absolute or starts from `base`.
@@ -236,7 +235,7 @@ fn Pool.collect(edit self, component: Str, bytes: [u8]) {
   edit output = @running.get(component) else panic("only a running script prints")
   if edit output is :kept(so_far) {
     so_far.extend(bytes)
-    if @limits.max_output_bytes is some(limit) and so_far.size > limit {
+    if so_far.size > @limits.max_output_bytes {
       output = :too_large
       @processes.stop(component)
     }
