@@ -97,6 +97,8 @@ These hold for any manifest, and for scripts that do anything. Each says where i
   failed extractors are exactly those of the run. That a summary is printed at all is only tested.
 - **The exit code.** A run exits with 0 only if every bundle is complete and its file was saved. The
   other codes, and that a good run does exit with 0, are only tested.
+- **The log.** When standard error takes only some of the lines that are waiting, or part of one, exactly
+  the rest is kept for later. Queuing each line, and writing what's left at the end, are only tested.
 
 The proofs start from the options as Stet's `cli` library parsed them, and take the word of `children`
 for what each process printed and how it ended, and of `exec` that a script which it refused for lack of
@@ -105,7 +107,7 @@ open files didn't run.
 ## What's only tested
 
 Besides what's named above: parsing the options, which kind of failure a script is blamed for,
-signals, keeping a second run out of the folder, replacing a file whole, and the log.
+signals, keeping a second run out of the folder, replacing a file whole, and what the log says.
 Those are tested on a simulated machine, against a model and with injected faults, and the scripts in
 test/ run the built program on real processes.
 

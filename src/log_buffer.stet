@@ -22,12 +22,31 @@ pub LogBuffer is Log {
 }
 
 fn LogBuffer.send_what_fits(edit self) {
+  // What was sent and what's left add up to what was waiting, so no byte is lost or sent twice.
+  claim bytes_sent() + @unsent_bytes() == (old self).unsent_bytes()
+
   stream = @stream else return
   while @unsent.first() is some(line) {
+    invariant bytes_sent() + @unsent_bytes() == (old self).unsent_bytes()
+
+    spec lines = @unsent.items()
     :sent(count) = Net.write_some(stream, line) else return
     if count < line.size { return @unsent[0].remove_range(0, count) }
     _ = @unsent.pop_front()
+    prove @unsent.items() == lines[1..]
   }
+}
+
+// The first line is set apart for the prover, since it's the only one that a write changes.
+spec fn LogBuffer.unsent_bytes(self) -> [u8] {
+  lines = @unsent.items()
+  if lines.size == 0 { [] } else { lines[0] + lines[1..].flat_map(line => line) }
+}
+
+spec fn bytes_sent() -> [u8] {
+  Net.write_some.calls.flat_map(call => {
+    if call.result is some(:sent(count)) { call.args.bytes[..count] } else { [] }
+  })
 }
 
 // Waits for the reader to take the rest. As with any log, it's lost if standard error is closed.
