@@ -4,20 +4,25 @@
 None.
 
 ## Rules that always hold
-1. A bundle's notices are in the order that I declared, whatever order the scripts finished in.
+1. A bundle's notices are in the order that I declared, whatever order the scripts finished in, and
+   whether or not they were reused.
 2. A component's script runs at most once in a run, however many bundles share it, and however long it
    waited for room.
-3. A bundle is called complete only if every one of its scripts exited cleanly and printed something.
+3. A bundle is called complete only if every component has a notice: its script exited cleanly and
+   printed something in this run, or its notice was reused as rule 8 allows.
 4. A script that fails, hangs or prints nothing makes every bundle that contains it incomplete, and
-   no other bundle.
+   no other bundle. An older notice never stands in for it.
 5. A bundle's file is written only after all of its scripts have ended.
 6. No more scripts run at once than I allowed, and one that hangs is stopped at its time limit, unless
-   the run is suspended (see README.md).
+   the run is suspended (see README.md). Large inputs or a slow cache never get a healthy one called hung.
 7. Output that was cut short at a limit is never used as a notice.
+8. A reused notice is, byte for byte, one that was accepted for that same component, declared the same
+   way, with the same script and inputs.
 
 ## Other rules
 - A manifest is refused, before any script runs, if it has no bundles, an empty bundle, a component
-  twice in one bundle, a component that isn't declared, or a repeated or unknown JSON key.
+  twice in one bundle, a component that isn't declared, a repeated or unknown JSON key, or a
+  version or an input that's blank or null.
 - A name can't be blank or hold control characters. A bundle's name can't hold a slash, and two
   bundles' names can't differ only in case, since they would share a file on some disks.
 - Scripts start in the order that the bundles first name them. A component that's in no bundle isn't
@@ -48,3 +53,10 @@ None.
 - A bundle's file that's a symbolic link is NOT WRITTEN. If the manifest is a link, its scripts' paths
   start from the link's folder.
 - A second run is refused while another is using the same output folder.
+- The order of a component's inputs is part of how it's declared. `"inputs": []` is the same as none.
+- A component's script and inputs are read when its turn to start comes, and again once its script has
+  ended. So it sees what an earlier script did to them. No script is started during that reading, or
+  while the cache is being read or written.
+- After a signal, the scripts are stopped first. Then the run has up to a minute to keep the accepted
+  notices that it hasn't kept yet, and warns of any that are left. A second Ctrl-C ends it at once.
+- If two runs keep a notice for the same state of a component, the later one stays.
