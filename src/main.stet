@@ -10,7 +10,7 @@ import sockets
 import system
 import ./bundles { Outcomes }
 import ./log_buffer { LogBuffer }
-import ./manifest { Bundle, Manifest }
+import ./manifest { Bundle, Component, Manifest }
 import ./runner
 import ./summary { WriteErrors }
 
@@ -29,10 +29,10 @@ claim before manifest.parse(source) {
     and source == contents
 }
 
-claim before runner.run_all(scripts, _, limits) {
+claim before runner.run_all(components, _, limits) {
   last cli.read<Options>(_, _, _, _, _) returned options
     and last manifest.parse(_) returned plan
-    and identical(scripts, plan.scripts)
+    and identical(components, plan.components)
     and limits.jobs == options.jobs
     and limits.timeout == options.timeout
     and limits.max_output_bytes == options.max_output.bytes
@@ -152,7 +152,7 @@ fn run(options: Options) -> u8 {
   }
 
   var log = LogBuffer.open()
-  ended = run_scripts(plan.scripts, base, limits, edit log) catch e {
+  ended = run_scripts(plan.components, base, limits, edit log) catch e {
     log.flush()
     fail e
   }
@@ -171,13 +171,13 @@ fn run(options: Options) -> u8 {
 // Time limits are only enforced, and output is only read, while this program is free to run. So
 // nothing here may use a call that stops the whole program, as a print to a full pipe does.
 fn run_scripts(
-  scripts: Map<Text, Text>,
+  components: Map<Text, Component>,
   base: Str,
   limits: runner.Limits,
   edit log: LogBuffer,
 ) -> Outcomes uses programs, tasks, Clock, Log.implement, exec.any_program, system.any_path {
   with Log = edit log {
-    with Log = logging.JsonLogger.new() { runner.run_all(scripts, base, limits) }
+    with Log = logging.JsonLogger.new() { runner.run_all(components, base, limits) }
   }
 }
 

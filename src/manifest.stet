@@ -4,15 +4,27 @@ import system
 import unicode
 
 // The manifest as it's written, before any check.
-data Document is Json { components: Map<Text, Text>, bundles: Map<Text, List<Text>> }
+data Document is Json { components: Map<Text, Declaration>, bundles: Map<Text, List<Text>> }
+
+type Declaration = path(Text) | object(Component)
+
+Declaration is Json { tag = :untagged }
+
+// All that the manifest says of a component, with its paths as they're written.
+pub data Component { script: Text, version: Text? = none, inputs: List<Text> = [] }
+
+pub Component is Json { null_is_none = false }
 
 // `components` are names, in the order that their notices have to appear.
 pub data Bundle { name: Text, components: List<Text> }
 
-// `scripts` has the script's path for each component that's in some bundle.
-pub type Manifest { pub readonly scripts: Map<Text, Text>, pub readonly bundles: List<Bundle> }
+// `components` has each one that's in some bundle.
+pub type Manifest {
+  pub readonly components: Map<Text, Component>,
+  pub readonly bundles: List<Bundle>,
+}
   claim every bundle in @bundles {
-    every name in bundle.components { @scripts.has(name) }
+    every name in bundle.components { @components.has(name) }
   }
 
   // An empty bundle would be called complete with no notice in it.
@@ -21,7 +33,7 @@ pub type Manifest { pub readonly scripts: Map<Text, Text>, pub readonly bundles:
 pub data Invalid { message: Text }
 
 // Whether the manifest has the document's bundles, with their components in the declared order, and
-// the declared script for each component that's in one of them and for no other.
+// what's declared of each component that's in one of them and of no other.
 spec fn Manifest.matches(self, document: Document) -> Bool {
   declared = document.bundles.entry_list()
   @bundles.size == declared.size
@@ -31,9 +43,19 @@ spec fn Manifest.matches(self, document: Document) -> Bool {
     and @runs_only(document.components)
 }
 
-spec fn Manifest.runs_only(self, declared: Map<Text, Text>) -> Bool {
-  every name, script in @scripts {
-    declared.get(name) == script and any bundle in @bundles { bundle.components.has(name) }
+spec fn Manifest.runs_only(self, declared: Map<Text, Declaration>) -> Bool {
+  every name, component in @components {
+    declared.get(name) is some(declaration)
+      and declaration.says(component)
+      and any bundle in @bundles { bundle.components.has(name) }
+  }
+}
+
+spec fn Declaration.says(self, component: Component) -> Bool {
+  match self {
+    :path(script) =>
+      component.script == script and component.version is none and component.inputs.is_empty()
+    :object(written) => component == written
   }
 }
 
@@ -46,10 +68,10 @@ pub fn parse(source: [u8]) -> Manifest {
 
   document = json.decode_strict<Document>(source) catch e { fail invalid_json(e) }
   if document.bundles.is_empty() { fail Invalid { message: "there are no bundles" } }
-  for name, script in document.components { check_component(name, script) }
+  for name, declaration in document.components { check_component(name, declaration.component()) }
   check_bundle_names(document.bundles.keys())
 
-  var manifest = Manifest { scripts: Map(), bundles: [] }
+  var manifest = Manifest { components: Map(), bundles: [] }
   for name, components in document.bundles {
     invariant manifest.runs_only(document.components)
     invariant manifest.bundles.size + _rest.size() == document.bundles.size
@@ -64,7 +86,7 @@ pub fn parse(source: [u8]) -> Manifest {
   manifest
 }
 
-fn Manifest.add(edit self, take bundle: Bundle, declared: Map<Text, Text>) {
+fn Manifest.add(edit self, take bundle: Bundle, declared: Map<Text, Declaration>) {
   claim if succeeds { @bundles == old @bundles + [old bundle] }
   claim if succeeds and (old self).runs_only(declared) { @runs_only(declared) }
 
@@ -72,23 +94,37 @@ fn Manifest.add(edit self, take bundle: Bundle, declared: Map<Text, Text>) {
 
   var seen = Set<Text>()
   for name in bundle.components {
-    script = declared.get(name)
+    declaration = declared.get(name)
       else fail invalid("bundle", bundle.name, "lists {json.quote(name)}, which isn't declared")
     if not seen.add(name) {
       fail invalid("bundle", bundle.name, "lists {json.quote(name)} twice")
     }
 
-    @scripts[name] = script
+    @components[name] = declaration.component()
   }
 
   @bundles.push(bundle)
 }
 
-fn check_component(name: Str, script: Str) {
+fn Declaration.component(self) -> Component {
+  match self {
+    :path(script) => Component { script }
+    :object(component) => component
+  }
+}
+
+fn check_component(name: Str, component: Component) {
+  Component { script, version, inputs } = component
   check_name("component", name)
   if script.is_blank() or script.ends_with("/") or script.has(0) {
     fail invalid("component", name, "needs the path of a script")
   }
+
+  if version is some(text) and text.is_blank() {
+    fail invalid("component", name, "has a blank version")
+  }
+
+  if inputs.any(input => input.is_blank()) { fail invalid("component", name, "has a blank input") }
 }
 
 // Each bundle's name becomes a file's, on a disk that may ignore case.

@@ -1,6 +1,6 @@
 const example = """
   \{
-    "components": \{"a": "a.sh", "b": "team/b.sh", "unused": "unused.sh"},
+    "components": \{"a": "a.sh", "b": \{"script": "team/b.sh", "inputs": ["x"]}, "unused": "u.sh"},
     "bundles": \{"web": ["b", "a"], "app": ["a"]}
   }
   """
@@ -16,8 +16,40 @@ test "bundles and their components keep their declared order" {
 }
 
 test "a shared component has one script to run, and an unused one has none" {
-  scripts = parse(example).scripts
-  expect scripts.map((name, script) => "{name}={script}") == ["b=team/b.sh", "a=a.sh"]
+  components = parse(example).components
+  expect components.map((name, component) => "{name}={component.script}")
+    == ["b=team/b.sh", "a=a.sh"]
+}
+
+fn declared_as(declaration: Str) -> Component {
+  parse(
+    "\{\"components\": \{\"a\": {declaration}}, \"bundles\": \{\"x\": [\"a\"]}}"
+  ).components["a"]
+}
+
+test "a component may be an object, in which only the script is required" {
+  expect declared_as(each(`"a.sh"`, `{"script": "a.sh"}`, `{"script": "a.sh", "inputs": []}`))
+    == Component { script: "a.sh", version: none, inputs: [] }
+  expect declared_as(`{"script": "./a.sh", "version": " 1.3\n", "inputs": ["z", "/a", "z"]}`)
+    == Component { script: "./a.sh", version: " 1.3\n", inputs: ["z", "/a", "z"] }
+}
+
+test "a mistake in a component's object is refused, even if it's in no bundle" {
+  (declaration, message) = each(
+    (`{"script": " "}`, `component "a" needs the path of a script`),
+    (`{"script": "s", "version": ""}`, `component "a" has a blank version`),
+    (`{"script": "s", "version": " \t"}`, `component "a" has a blank version`),
+    (`{"script": "s", "inputs": ["LICENSE", " "]}`, `component "a" has a blank input`),
+    (`{"version": "1"}`, `"components.a.script": is needed`),
+    (`{"script": "s", "version": null}`, `"components.a.version": is null`),
+    (`{"script": "s", "version": 1.3}`, `"components.a.version": must be a string`),
+    (`{"script": "s", "script": "t"}`, `"components.a.script": appears twice`),
+    (
+      `{"script": "s", "input": []}`,
+      `"components.a.input": line 1: input isn't allowed here. Did you mean inputs?`,
+    ),
+  )
+  expect refusal("\{\"a\": {declaration}, \"b\": \"b.sh\"}", `{"x": ["b"]}`) == message
 }
 
 test "a mistake in the bundles is refused" {
@@ -56,5 +88,7 @@ test "a damaged manifest is refused, or still has a script for every component" 
   index = Int(position) % source.size
   if new_byte is some(byte) { source[index] = byte } else { source.truncate(index) }
   manifest = parse(source) catch _ { return }
-  expect manifest.bundles.all(bundle => bundle.components.all(name => manifest.scripts.has(name)))
+  expect manifest.bundles.all(
+    bundle => bundle.components.all(name => manifest.components.has(name))
+  )
 }

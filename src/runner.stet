@@ -7,6 +7,7 @@ import logging
 import system
 import tasks
 import ./bundles { Outcomes }
+import ./manifest { Component }
 import ./outcomes { Outcome }
 
 pub type Jobs = Int where it >= 1
@@ -42,12 +43,12 @@ type Pool {
     if output is :kept(bytes) { bytes.size <= @limits.max_output_bytes }
   }
 
-// `scripts` has each component's script, by a path that's absolute or starts from `base`.
-pub fn run_all(scripts: Map<Text, Text>, base: Str, limits: Limits) -> Outcomes {
+// The components' paths are absolute, or start from `base`.
+pub fn run_all(components: Map<Text, Component>, base: Str, limits: Limits) -> Outcomes {
   // No component is started twice, or with any script but its own.
   claim before Pool.start(_, component, _) { Pool.start(_, component, _) never called }
   claim before Pool.start(_, component, path) {
-    scripts.get(component) is some(script) and path == locate(script, base)
+    components.get(component) is some(declared) and path == locate(declared.script, base)
   }
 
   claim never uses exec.start except [Pool.start]
@@ -74,7 +75,7 @@ pub fn run_all(scripts: Map<Text, Text>, base: Str, limits: Limits) -> Outcomes 
 
   // Every script has ended, and a notice is exactly what its own script printed.
   claim if succeeds {
-    every component, _ in scripts { result.has(component) }
+    every component, _ in components { result.has(component) }
   }
 
   claim if succeeds {
@@ -89,9 +90,9 @@ pub fn run_all(scripts: Map<Text, Text>, base: Str, limits: Limits) -> Outcomes 
 
   // The scripts get no input, so they need no room to queue it.
   var pool = Pool { limits, processes: Children<Text>.new(0) }
-  for component, script in scripts {
+  for component, declared in components {
     invariant pool.limits == limits
-    invariant every name, _ in scripts { _rest.has(name) or pool.has(name) }
+    invariant every name, _ in components { _rest.has(name) or pool.has(name) }
     invariant every name: Text {
       if pool.has(name) { not _rest.has(name) }
     }
@@ -103,7 +104,7 @@ pub fn run_all(scripts: Map<Text, Text>, base: Str, limits: Limits) -> Outcomes 
     }
 
     pool.wait_until_at_most(limits.jobs - 1)
-    started = pool.start(component, locate(script, base))
+    started = pool.start(component, locate(declared.script, base))
     pool.add(component, started)
 
     // Output is only read, and time limits are only enforced, in a wait. With many jobs, a round of

@@ -8,7 +8,7 @@ with Exec, Scripts = FakeExec.new(), Net = FakeStreams.new(), Log = FakeLog.new(
 // Runs the script "./NAME" for each name.
 fn run_named(names: [Text], jobs: Jobs = 4, timeout: Duration = 1m) -> Outcomes {
   limits = Limits { jobs, timeout, max_output_bytes: 1 << 20 }
-  run_all(Map.of(names, name => (copy name, copy name)), ".", limits)
+  run_all(Map.of(names, name => (copy name, Component { script: name })), ".", limits)
 }
 
 fn prints_after(delay: Duration) -> Script { Script { steps: [:sleep(delay), :stdout("MIT")] } }
@@ -67,7 +67,7 @@ test "a script runs in its own folder" {
   (script, folder) = each(("x", "conf/"), ("../team/x", "conf/../team/"), ("/x", "/"))
   Exec.register("./x", prints_after(0s))
   limits = Limits { jobs: 1, timeout: 1s, max_output_bytes: 100 }
-  _ = run_all(Map.of_pairs([("a", script)]), "conf", limits)
+  _ = run_all(Map.of_pairs([("a", Component { script })]), "conf", limits)
   expect Exec.start_settings[0].folder?.display() == folder
 }
 

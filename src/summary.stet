@@ -18,7 +18,7 @@ pub fn exit_code(all: [Bundle], ended: Outcomes, write_errors: WriteErrors) -> u
 
 // The summary, byte for byte. It's written apart from `render`, so that a slip can't change both.
 pub spec fn summary_text(plan: Manifest, ended: Outcomes, write_errors: WriteErrors) -> [u8] {
-  bundles_text(plan.bundles, ended, write_errors) + failures_text(plan.scripts.keys(), ended)
+  bundles_text(plan.bundles, ended, write_errors) + failures_text(plan.components.keys(), ended)
 }
 
 spec fn bundles_text(all: [Bundle], ended: Outcomes, write_errors: WriteErrors) -> [u8] {
@@ -60,10 +60,10 @@ spec fn entry(name: Str, text: [u8]) -> [u8] {
 
 // Everything is listed in the manifest's order, so that two runs can be compared.
 pub fn render(plan: Manifest, ended: Outcomes, write_errors: WriteErrors) -> Text {
-  proved require every name, _ in plan.scripts { ended.has(name) }
+  proved require every name, _ in plan.components { ended.has(name) }
   claim result.bytes == summary_text(plan, ended, write_errors)
 
-  list_bundles(plan.bundles, ended, write_errors) + list_failures(plan.scripts.keys(), ended)
+  list_bundles(plan.bundles, ended, write_errors) + list_failures(plan.components.keys(), ended)
 }
 
 fn list_bundles(all: [Bundle], ended: Outcomes, write_errors: WriteErrors) -> Text {
