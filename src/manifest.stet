@@ -106,6 +106,11 @@ fn Manifest.add(edit self, take bundle: Bundle, declared: Map<Text, Declaration>
   @bundles.push(bundle)
 }
 
+// Where a script or an input is, if the manifest is in the folder `base`.
+pub fn locate(written: Str, base: Str) -> Text {
+  if written.starts_with("/") { written } else { "{base}/{written}" }
+}
+
 fn Declaration.component(self) -> Component {
   match self {
     :path(script) => Component { script }

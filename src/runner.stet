@@ -7,7 +7,7 @@ import logging
 import system
 import tasks
 import ./bundles { Outcomes }
-import ./manifest { Component }
+import ./manifest { Component, locate }
 import ./outcomes { Outcome }
 
 pub type Jobs = Int where it >= 1
@@ -136,10 +136,6 @@ spec fn printed_by(component: Str) -> [u8] {
   Children<Text>.next.calls.flat_map(call => {
     if call.result is some(some(:output(key, bytes))) and key == component { bytes } else { [] }
   })
-}
-
-fn locate(script: Str, base: Str) -> Text {
-  if script.starts_with("/") { script } else { "{base}/{script}" }
 }
 
 // If open files have run short, this tries again each time that another script ends and frees some.

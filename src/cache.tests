@@ -1,0 +1,192 @@
+import system { FakeDisk }
+
+fn checkout() -> FakeDisk {
+  var disk = FakeDisk.new()
+  for folder in ["one", "two"] {
+    disk.write_file("{folder}/notice.sh", "cat LICENSE")
+    disk.write_file("{folder}/LICENSE", "MIT")
+    disk.write_file("{folder}/COPYING", "MIT")
+  }
+
+  disk.folders["kept"] = true
+  disk
+}
+
+with Fs, Disk, FileInfo, FileControl = checkout()
+
+const zlib = Component { script: "notice.sh", version: "1.3", inputs: ["LICENSE", "COPYING"] }
+
+fn cache_for(base: Str = "one") -> Cache { Cache { folder: "kept", base } }
+
+fn found(
+  name: Str = "zlib",
+  declared: Component = zlib,
+  base: Str = "one",
+  max_bytes: Int = 1 << 30,
+) -> List<u8>? {
+  if cache_for(base).look_up(name, declared, max_bytes) is :hit(notice) { notice } else { none }
+}
+
+fn miss_for(name: Str = "zlib", declared: Component = zlib) -> Miss {
+  :miss(miss) = cache_for().look_up(name, declared, 1 << 30) else panic("it's kept already")
+  miss
+}
+
+fn keep(notice: [u8], name: Str = "zlib", declared: Component = zlib) {
+  cache_for().keep(miss_for(name, declared), notice)
+}
+
+fn only_entry() -> Path {
+  [name] = io.list_names("kept") else panic("there isn't just one entry")
+  "kept/{name}"
+}
+
+test "only a component with a version or an input can be kept" {
+  expect not can_keep(Component { script: "a" })
+  expect can_keep(Component { script: "a", version: "1" })
+  expect can_keep(Component { script: "a", inputs: ["b"] })
+}
+
+test "any notice comes back byte for byte, from any checkout, if it isn't too large" (
+  notice: List<u8>,
+) {
+  keep(notice)
+  expect found(base: "two", max_bytes: notice.size) == notice
+  expect found(max_bytes: Int.max_value()) == notice
+  expect found(max_bytes: notice.size - 1) is none
+}
+
+test "a notice isn't found under another name, or for a component that's declared another way" {
+  keep("notice")
+  expect found(name: each("Zlib", "zlib ")) is none
+  expect found(
+    declared: each(
+      Component { ..zlib, script: "./notice.sh" },
+      Component { ..zlib, version: "1.3 " },
+      Component { ..zlib, version: none },
+      Component { ..zlib, inputs: ["LICENSE"] },
+      Component { ..zlib, inputs: ["COPYING", "LICENSE"] },
+      Component { ..zlib, inputs: ["LICENSE", "./COPYING"] },
+    )
+  ) is none
+}
+
+test "each state of the files has its own notice, and the earlier ones stay" {
+  path: Path = "one/{each("notice.sh", "LICENSE", "COPYING")}"
+  earlier = io.read(path)
+  keep("older")
+  io.save(path, earlier.reversed())
+  keep("newer")
+  expect found() == "newer".bytes
+  io.save(path, earlier)
+  expect found() == "older".bytes
+}
+
+test "bytes that move from one input to the next are a change" {
+  keep("notice")
+  io.save("one/LICENSE", "MITM")
+  io.save("one/COPYING", "IT")
+  expect found() is none
+}
+
+test "a link is followed, even out of the manifest's folder" {
+  keep("notice")
+  io.remove("one/LICENSE")
+  file_details.make_symlink("../two/LICENSE", "one/LICENSE")
+  expect found() == "notice".bytes
+  io.save("two/LICENSE", "BSD")
+  expect found() is none
+}
+
+test "a notice isn't kept if a file differs after the script, but is if it was only written again" {
+  path: Path = "one/{each("notice.sh", "LICENSE", "COPYING")}"
+  (miss, earlier) = (miss_for(), io.read(path))
+  io.save(path, "BSD")
+  expect cache_for().keep(miss, "notice") fails NotKept {
+    reason: "its script or an input changed while the script ran",
+  }
+
+  io.remove(path)
+  expect cache_for().keep(miss, "notice") fails NotKept {
+    reason: "{path.display()}: no such file or folder",
+  }
+
+  expect io.list_names("kept").is_empty()
+
+  io.save(path, earlier)
+  cache_for().keep(miss, "notice")
+  expect found() == "notice".bytes
+}
+
+test "a notice isn't kept if an input couldn't be read before the script, even if it can be after" {
+  Fs.denied = ["one/SECRET"]
+  (input, reason) = each(
+    ("GONE", system.FsError.missing),
+    ("SECRET", :denied),
+    ("../two", :is_folder),
+    ("/dev/null", :not_file),
+  )
+  miss = miss_for(declared: Component { ..zlib, inputs: ["LICENSE", input] })
+  io.save("one/GONE", "made by the script")
+  expect cache_for().keep(miss, "notice") fails NotKept {
+    reason: "{manifest.locate(input, "one")}: {reason}",
+  }
+
+  expect io.list_names("kept").is_empty()
+}
+
+test "an entry that's cut short or damaged anywhere counts as absent, and is replaced" {
+  keep("notice")
+  var entry = io.read(only_entry())
+  position = each(0..checksum_size + "notice".size)
+  match each("cut", "flip", "insert") {
+    "cut" => entry.truncate(position)
+    "flip" => entry[position] ^= 1
+    else => entry.insert(position + 1, '\n')
+  }
+
+  io.save(only_entry(), entry)
+  keep("newer")
+  expect found() == "newer".bytes
+}
+
+test "damage is seen at the end of a long notice too" {
+  keep("x".repeat(chunk_size + 1))
+  expect found() is not none
+  io.open_to_write(only_entry()).write_at(checksum_size + chunk_size, "y")
+  expect found() is none
+}
+
+test "an entry that can't be read is replaced, and what a link leads to is left alone" {
+  keep("notice")
+  entry = only_entry()
+  match each("mode", "folder", "link") {
+    "mode" => file_details.chmod(entry, 0)
+    "folder" => {
+      io.remove(entry)
+      io.make_folders("{entry}/inner")
+    }
+    else => {
+      io.remove(entry)
+      file_details.make_symlink("../one/LICENSE", entry)
+    }
+  }
+
+  keep("newer")
+  expect found() == "newer".bytes and io.read("one/LICENSE") == "MIT".bytes
+}
+
+test "an entry is no good under the name of another" {
+  keep("of icons", name: "icons")
+  other = io.read(only_entry())
+  io.remove(only_entry())
+  keep("of zlib")
+  io.save(only_entry(), other)
+  expect found() is none
+}
+
+test "a notice that doesn't fit on the disk takes up none of it" {
+  Fs.free_bytes = each(0, 10, 70)
+  expect keep("a longer notice") fails NotKept { .. }
+  expect io.list_names("kept").is_empty()
+}
