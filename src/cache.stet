@@ -10,7 +10,7 @@ import tasks
 import ./manifest { Component }
 
 // The components' paths are absolute, or start from `base`.
-pub data Cache { folder: Path, base: Text }
+pub type Cache { folder: Path, base: Text }
 
 // All that a notice is known to depend on. `digests` are of the script, and then of each input.
 data State is Json { name: Text, declared: Component, digests: List<Text> }
@@ -21,11 +21,9 @@ type Key = Text
 pub type Lookup = hit(List<u8>) | miss(Miss)
 
 // A component that has no notice to reuse, and how it was before its script ran.
-pub type Miss { pub readonly name: Text, declared: Component, before: Reading }
+pub type Miss { pub readonly name: Text, declared: Component, cache: Cache, before: Reading }
 
-type Reading = key(Key) | unreadable(NotKept)
-
-pub data NotKept { reason: Text }
+type Reading = key(Key) | unreadable(Text)
 
 // This is 64 hex digits and a newline.
 const checksum_size = 65
@@ -33,13 +31,18 @@ const checksum_size = 65
 // Hashing this much takes a few milliseconds at most, and then other tasks get a turn.
 const chunk_size = 1 << 20
 
+pub fn Cache.open(folder: Path, base: Str) -> Cache {
+  io.make_folders(folder, durable: false)
+  Cache { folder, base }
+}
+
 pub fn can_keep(declared: Component) -> Bool {
   declared.version is not none or not declared.inputs.is_empty()
 }
 
 pub fn Cache.look_up(self, name: Str, declared: Component, max_bytes: Int) -> Lookup {
   key = @current_key(name, declared) catch e {
-    return :miss(Miss { name, declared, before: :unreadable(e) })
+    return :miss(Miss { name, declared, cache: self, before: :unreadable(e.unquoted()) })
   }
 
   // An entry that can't be read counts as absent, whatever the reason.
@@ -47,29 +50,28 @@ pub fn Cache.look_up(self, name: Str, declared: Component, max_bytes: Int) -> Lo
   if take notice is some(bytes) {
     :hit(bytes)
   } else {
-    :miss(Miss { name, declared, before: :key(key) })
+    :miss(Miss { name, declared, cache: self, before: :key(key) })
   }
 }
 
-// `notice` is what the component's script printed, after the lookup that missed.
-pub fn Cache.keep(self, miss: Miss, notice: [u8]) fails NotKept {
-  key = match miss.before {
+// `notice` is what the component's script printed. Returns why it wasn't kept, if it wasn't.
+pub fn Miss.keep(self, notice: [u8]) -> Text? {
+  key = match @before {
     :key(before) => before
-    :unreadable(problem) => fail problem
+    :unreadable(reason) => return reason
   }
 
-  if @current_key(miss.name, miss.declared) != key {
-    fail NotKept { reason: "its script or an input changed while the script ran" }
-  }
-
-  @write_entry(key, notice) catch e { fail NotKept { reason: e.unquoted() } }
+  now = @cache.current_key(@name, @declared) catch e { return e.unquoted() }
+  if now != key { return "its script or an input changed while the script ran" }
+  @cache.write_entry(key, notice) catch e { return e.unquoted() }
+  none
 }
 
-fn Cache.current_key(self, name: Str, declared: Component) -> Key fails NotKept {
+fn Cache.current_key(self, name: Str, declared: Component) -> Key {
   var digests = List<Text>()
   for written in [declared.script] + declared.inputs {
     path = system.any_path(manifest.locate(written, @base))
-    digests.push(digest_file(path) catch e { fail NotKept { reason: e.unquoted() } })
+    digests.push(digest_file(path))
   }
 
   codec.hex(sha256.sha256(json.encode(State { name, declared, digests })))
@@ -115,7 +117,7 @@ fn Cache.write_entry(self, key: Key, notice: [u8]) {
 fn create_afresh(path: Path) -> io.File {
   loop {
     io.remove_tree(path, durable: false)
-    return io.create_new(path, replacing: none) catch io.Error { reason: :exists, .. } { continue }
+    return io.create_new(path, replacing: path) catch io.Error { reason: :exists, .. } { continue }
   }
 }
 

@@ -33,7 +33,7 @@ fn miss_for(name: Str = "zlib", declared: Component = zlib) -> Miss {
 }
 
 fn keep(notice: [u8], name: Str = "zlib", declared: Component = zlib) {
-  cache_for().keep(miss_for(name, declared), notice)
+  expect miss_for(name, declared).keep(notice) is none
 }
 
 fn only_entry() -> Path {
@@ -102,19 +102,15 @@ test "a notice isn't kept if a file differs after the script, but is if it was o
   path: Path = "one/{each("notice.sh", "LICENSE", "COPYING")}"
   (miss, earlier) = (miss_for(), io.read(path))
   io.save(path, "BSD")
-  expect cache_for().keep(miss, "notice") fails NotKept {
-    reason: "its script or an input changed while the script ran",
-  }
+  expect miss.keep("notice") == "its script or an input changed while the script ran"
 
   io.remove(path)
-  expect cache_for().keep(miss, "notice") fails NotKept {
-    reason: "{path.display()}: no such file or folder",
-  }
+  expect miss.keep("notice") == "{path.display()}: no such file or folder"
 
   expect io.list_names("kept").is_empty()
 
   io.save(path, earlier)
-  cache_for().keep(miss, "notice")
+  expect miss.keep("notice") is none
   expect found() == "notice".bytes
 }
 
@@ -128,9 +124,7 @@ test "a notice isn't kept if an input couldn't be read before the script, even i
   )
   miss = miss_for(declared: Component { ..zlib, inputs: ["LICENSE", input] })
   io.save("one/GONE", "made by the script")
-  expect cache_for().keep(miss, "notice") fails NotKept {
-    reason: "{manifest.locate(input, "one")}: {reason}",
-  }
+  expect miss.keep("notice") == "{manifest.locate(input, "one")}: {reason}"
 
   expect io.list_names("kept").is_empty()
 }
@@ -187,6 +181,6 @@ test "an entry is no good under the name of another" {
 
 test "a notice that doesn't fit on the disk takes up none of it" {
   Fs.free_bytes = each(0, 10, 70)
-  expect keep("a longer notice") fails NotKept { .. }
+  expect miss_for().keep("a longer notice") is some(reason) and reason.ends_with("the disk is full")
   expect io.list_names("kept").is_empty()
 }

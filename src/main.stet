@@ -1,4 +1,4 @@
-// notices MANIFEST --out FOLDER --timeout DURATION [--jobs N] [--max-output SIZE]
+// notices MANIFEST --out FOLDER --timeout DURATION [--jobs N] [--max-output SIZE] [--cache FOLDER]
 //
 // Runs each component's script, writes a notice file for each bundle, and prints a summary.
 import cli
@@ -9,17 +9,19 @@ import settings
 import sockets
 import system
 import ./bundles { Outcomes }
+import ./cache { Cache, Miss }
 import ./log_buffer { LogBuffer }
 import ./manifest { Bundle, Component, Manifest }
 import ./runner
 import ./summary { WriteErrors }
 
 // The scripts are run in one batch, and no file is saved until all of that batch has ended.
-claim before runner.run_all(_, _, _) { runner.run_all never called }
+claim before runner.run_all(_, _, _, _) { runner.run_all never called }
 claim never uses exec.start except [runner.run_all]
 claim never uses Exec.spawn except [exec.start]
 claim before io.save(_, _, _) { runner.run_all returned _ }
-claim never uses files except [files.read, io.make_folders, io.lock, io.save, exec.start]
+
+claim never uses files except [files.read, io.make_folders, io.lock, io.save, exec.start, Miss.keep]
 
 // The manifest is the one that was named, and its scripts run under the limits that were typed.
 claim before manifest.parse(source) {
@@ -29,7 +31,7 @@ claim before manifest.parse(source) {
     and source == contents
 }
 
-claim before runner.run_all(components, _, limits) {
+claim before runner.run_all(components, _, limits, _) {
   last cli.read<Options>(_, _, _, _, _) returned options
     and last manifest.parse(_) returned plan
     and identical(components, plan.components)
@@ -42,18 +44,20 @@ claim before runner.run_all(components, _, limits) {
 claim before io.save(path, text, _) {
   last cli.read<Options>(_, _, _, _, _) returned options
     and last manifest.parse(_) returned plan
-    and last runner.run_all(_, _, _) returned ended
-    and any bundle in plan.bundles { is_file_of(bundle, ended, options.out.path(), path, text) }
+    and last runner.run_all(_, _, _, _) returned results
+    and any bundle in plan.bundles {
+      is_file_of(bundle, results.ended, options.out.path(), path, text)
+    }
 }
 
 claim before io.write_stdout(text) {
   last cli.read<Options>(_, _, _, _, _) returned options
     and last manifest.parse(_) returned plan
-    and last runner.run_all(_, _, _) returned ended
+    and last runner.run_all(_, _, _, _) returned results
     and last write_files(_, _, _) returned write_errors
-    and text == summary.summary_text(plan, ended, write_errors)
+    and text == summary.summary_text(plan, results.ended, write_errors, results.reused)
     and every bundle in plan.bundles {
-      write_errors.has(bundle.name) or was_saved(bundle, ended, options.out.path())
+      write_errors.has(bundle.name) or was_saved(bundle, results.ended, options.out.path())
     }
 }
 
@@ -75,6 +79,7 @@ data Options {
   timeout: Timeout,                           // the time limit for each script, such as 30s or 5m
   jobs: runner.Jobs = 4,                      // how many scripts to run at once
   max_output: ByteSize = default_max_output,  // stop a script that prints more than this
+  cache: cli.File?,                           // where to keep notices for reuse
 }
 
 Options is cli.Cli {
@@ -83,6 +88,7 @@ Options is cli.Cli {
   timeout as "-t --timeout DURATION"
   jobs as "-j --jobs N"
   max_output as "--max-output SIZE"
+  cache as "--cache FOLDER"
 }
 
 type Timeout = Duration where it > 0s, "must be more than 0s"
@@ -129,9 +135,10 @@ fn run(options: Options) -> u8 {
   // A build that goes by the exit code never ships a bundle that lacks a notice or a new file.
   claim if succeeds and result == 0 {
     last manifest.parse(_) returned plan
-      and last runner.run_all(_, _, _) returned ended
+      and last runner.run_all(_, _, _, _) returned results
       and every bundle in plan.bundles {
-        bundles.has_every_notice(bundle, ended) and was_saved(bundle, ended, options.out.path())
+        bundles.has_every_notice(bundle, results.ended)
+          and was_saved(bundle, results.ended, options.out.path())
       }
   }
 
@@ -151,17 +158,19 @@ fn run(options: Options) -> u8 {
     max_output_bytes: options.max_output.bytes,
   }
 
+  kept = if options.cache is some(folder) { some(Cache.open(folder.path(), base)) } else { none }
   var log = LogBuffer.open()
-  ended = run_scripts(plan.components, base, limits, edit log) catch e {
+  results = run_scripts(plan.components, base, limits, kept, edit log) catch e {
     log.flush()
     fail e
   }
 
   log.flush()
+  runner.Results { ended, reused } = results
   write_errors = write_files(plan.bundles, ended, out)
 
   // After a signal that came between two saves, the summary still has to say which files are new.
-  as_cleanup(() => io.write_stdout(summary.render(plan, ended, write_errors))) catch e {
+  as_cleanup(() => io.write_stdout(summary.render(plan, ended, write_errors, reused))) catch e {
     return report(3, "the summary was lost: {e.unquoted()}")
   }
 
@@ -169,15 +178,18 @@ fn run(options: Options) -> u8 {
 }
 
 // Time limits are only enforced, and output is only read, while this program is free to run. So
-// nothing here may use a call that stops the whole program, as a print to a full pipe does.
+// nothing here may use a call that stops the whole program, as a print to a full pipe does, or a
+// call on files outside `cores.without_blocking`.
 fn run_scripts(
   components: Map<Text, Component>,
   base: Str,
   limits: runner.Limits,
+  kept: Cache?,
   edit log: LogBuffer,
-) -> Outcomes uses programs, tasks, Clock, Log.implement, exec.any_program, system.any_path {
+) -> runner.Results
+    uses programs, files, tasks, Clock, Log.implement, exec.any_program, system.any_path {
   with Log = edit log {
-    with Log = logging.JsonLogger.new() { runner.run_all(components, base, limits) }
+    with Log = logging.JsonLogger.new() { runner.run_all(components, base, limits, kept) }
   }
 }
 

@@ -487,3 +487,153 @@ test "every script of a bundle has ended before its file is written" {
     }
   })
 }
+
+const cached_example = """
+  \{
+    "components": \{
+      "a": \{"script": "a.sh", "version": "1"},
+      "b": \{"script": "team/b.sh", "inputs": ["team/LICENSE"]},
+      "c": "c.sh"
+    },
+    "bundles": \{"app": ["a", "b"], "web": ["c", "b"], "cli": ["a"]}
+  }
+  """
+
+const cached_command = "{command} --cache kept"
+
+// Like `with_example`, but a has a version and b has an input, and the scripts are files too.
+fn with_cached_example(scene: fn()) {
+  with_example(() => {
+    write_file("bundles.json", cached_example)
+    for path in ["a.sh", "team/b.sh", "team/LICENSE", "c.sh"] { write_file(path, "as it was") }
+    scene()
+  })
+}
+
+// Each line of the log, as "message component", followed by any problem.
+fn logged(stderr: Str) -> List<Text> {
+  stderr.lines().filter(line => not line.starts_with("notices: ")).map(line => {
+    LogEntry { msg, component, problem } = json.decode<LogEntry>(line)
+    if problem is some(why) { "{msg} {component}: {why}" } else { "{msg} {component}" }
+  })
+}
+
+test "a second run reuses what has a version or inputs, and writes the same files" {
+  with_cached_example(() => {
+    first = run_command(cached_command)
+    expect first.stdout.ends_with("Failed extractors: 0 of 3\nReused notices: 0 of 3\n")
+    expect not first.stderr.contains("warn")
+
+    second = run_command("bundles.json --out other --timeout 1m --cache kept")
+    expect second.exit_code == 0
+      and second.stdout == first.stdout.replace("notices: 0", "notices: 2")
+    expect logged(second.stderr) == ["reused a", "reused b", "starting c", "exited c"]
+    expect Exec.calls == [["./a.sh"], ["./b.sh"], ["./c.sh"], ["./c.sh"]]
+    for bundle in ["app", "web", "cli"] {
+      expect read_file("other/{bundle}.NOTICE.txt") == read_file("out/{bundle}.NOTICE.txt")
+    }
+  })
+}
+
+test "without --cache, nothing is kept or reused" {
+  with_cached_example(() => {
+    expect not run_command(command).stdout.contains("Reused")
+    expect run_command(cached_command).stdout.ends_with("Reused notices: 0 of 3\n")
+    scenarios.remove_file("team/LICENSE")
+    result = run_command(command)
+    expect Exec.calls.size == 9 and not result.stderr.contains("warn")
+  })
+}
+
+test "a cache that can't be made is refused before any script runs" {
+  with_cached_example(() => {
+    result = run_command("{command} --cache {each("a.sh", "a.sh/kept")}")
+    expect result.exit_code == 2
+      and result.stdout == ""
+      and result.stderr.starts_with("notices: a.sh")
+    expect Exec.calls.is_empty() and read_file("out/app.NOTICE.txt") is none
+  })
+}
+
+test "a changed component whose script fails is missing, and its older notice stays" {
+  with_cached_example(() => {
+    _ = run_command(cached_command)
+    write_file("team/LICENSE", "changed")
+    Exec.register(
+      "./b.sh",
+      each(
+        Script { ..prints("half", after: 1s), code: 1 },
+        Script { steps: [:stdout("half"), :sleep(1h)] },
+        prints("\n", after: 1s),
+      ),
+    )
+
+    for _ in 0..2 {
+      result = run_command(cached_command)
+      expect result.stdout.contains("  app: INCOMPLETE, missing b\n")
+      expect result.stdout.ends_with("Reused notices: 1 of 3\n")
+        and not result.stderr.contains("not kept")
+    }
+
+    write_file("team/LICENSE", "as it was")
+    expect run_command(cached_command).exit_code == 0
+    expect read_file("out/app.NOTICE.txt") == complete_app
+  })
+}
+
+test "a notice that can't be kept is still used, and the log says why" {
+  with_cached_example(() => {
+    process = start_command(cached_command)
+    wait(5s)
+    write_file("team/LICENSE", "changed")
+    wait(20s)
+    scenarios.main_host().edit_disk(disk => disk.failing_changes = [0])
+    expect process.wait_for_exit(1m) == 0
+    expect read_file("out/app.NOTICE.txt") == complete_app
+    [of_b, of_a] = logged(process.stderr()).filter(line => line.starts_with("not kept"))
+      else panic("two warnings")
+    expect of_b == "not kept b: its script or an input changed while the script ran"
+    expect of_a.starts_with("not kept a: kept/")
+    expect process.stderr().count(`"level":"warn"`) == 2
+
+    write_file("team/LICENSE", each("changed", "as it was"))
+    expect run_command(cached_command).stdout.ends_with("Reused notices: 0 of 3\n")
+  })
+}
+
+test "a component's files are read at its own turn, and again as soon as its script has ended" {
+  with_cached_example(() => {
+    // b runs from 30s to 40s, between the other two.
+    process = start_command("{cached_command} --jobs 1")
+    wait(25s)
+    write_file("team/LICENSE", "while b ran")
+    wait(20s)
+    write_file("team/LICENSE", "afterward")
+    expect process.wait_for_exit(1m) == 0
+
+    expect run_command(cached_command).stdout.ends_with("Reused notices: 1 of 3\n")
+    write_file("team/LICENSE", "while b ran")
+    expect run_command(cached_command).stdout.ends_with("Reused notices: 2 of 3\n")
+  })
+}
+
+test "while an input or the cache doesn't answer, running scripts are still read and timed" {
+  (path, stalls_after) = each(("team/LICENSE", 0s), ("team/LICENSE", 5s), ("kept", 5s))
+  hangs = each(false, true)
+  with_cached_example(() => {
+    long = "A".repeat(200_000)  // This is more than a pipe holds.
+    Exec.register("./a.sh", prints(long, after: if hangs { 90s } else { 30s }))
+    process = start_command(cached_command)
+    if stalls_after > 0s { wait(stalls_after) }
+    scenarios.set_disk_fault(:stalled(path))
+    wait(65s)
+    expect Exec.signals.has(:term) == hangs
+    wait(5m)
+    scenarios.set_disk_fault(:ok)
+
+    expect process.wait_for_exit(1m) == if hangs { 1 } else { 0 }
+    expect process.stdout().contains("  web: complete\n")
+    expect read_file("out/cli.NOTICE.txt") is some(file) and file.contains(long) != hangs
+    expect not process.stderr().contains("not kept")
+  })
+}

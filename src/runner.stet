@@ -2,11 +2,13 @@
 part proofs/runner
 
 import children { Children }
+import cores
 import exec
 import logging
 import system
 import tasks
 import ./bundles { Outcomes }
+import ./cache { Cache, Miss }
 import ./manifest { Component, locate }
 import ./outcomes { Outcome }
 
@@ -14,6 +16,9 @@ pub type Jobs = Int where it >= 1
 pub type ByteCount = Int where it >= 0
 
 pub data Limits { jobs: Jobs, timeout: Duration, max_output_bytes: ByteCount }
+
+// `reused` has the components whose notices came from the cache, and is none without one.
+pub data Results { ended: Outcomes, reused: Set<Text>? }
 
 // The task was canceled, and the scripts that were running have been stopped.
 pub data Interrupted {}
@@ -35,6 +40,8 @@ type Pool {
   processes: Children<Text>,
   running: Map<Text, Output> = Map(),
   ended: Outcomes = Map(),
+  reused: Set<Text> = Set(),
+  misses: List<Miss> = [],  // Each stays until its script has ended and its notice is dealt with.
 }
   claim @running.size <= @limits.jobs
 
@@ -44,7 +51,12 @@ type Pool {
   }
 
 // The components' paths are absolute, or start from `base`.
-pub fn run_all(components: Map<Text, Component>, base: Str, limits: Limits) -> Outcomes {
+pub fn run_all(
+  components: Map<Text, Component>,
+  base: Str,
+  limits: Limits,
+  kept: Cache? = none,
+) -> Results {
   // No component is started twice, or with any script but its own.
   claim before Pool.start(_, component, _) { Pool.start(_, component, _) never called }
   claim before Pool.start(_, component, path) {
@@ -75,15 +87,15 @@ pub fn run_all(components: Map<Text, Component>, base: Str, limits: Limits) -> O
 
   // Every script has ended, and a notice is exactly what its own script printed.
   claim if succeeds {
-    every component, _ in components { result.has(component) }
+    every component, _ in components { result.ended.has(component) }
   }
 
   claim if succeeds {
-    every component, outcome in result { has_ended(component, outcome) }
+    every component, outcome in result.ended { has_ended(component, outcome) }
   }
 
   claim if succeeds {
-    every component, outcome in result {
+    every component, outcome in result.ended {
       if outcome is :notice(notice) { notice == printed_by(component) }
     }
   }
@@ -104,8 +116,10 @@ pub fn run_all(components: Map<Text, Component>, base: Str, limits: Limits) -> O
     }
 
     pool.wait_until_at_most(limits.jobs - 1)
-    started = pool.start(component, locate(declared.script, base))
-    pool.add(component, started)
+    if not pool.reuse(component, declared, kept) {
+      started = pool.start(component, locate(declared.script, base))
+      pool.add(component, started)
+    }
 
     // Output is only read, and time limits are only enforced, in a wait. With many jobs, a round of
     // starts can take longer than the time limit.
@@ -113,7 +127,7 @@ pub fn run_all(components: Map<Text, Component>, base: Str, limits: Limits) -> O
   }
 
   pool.wait_until_at_most(0)
-  pool.ended
+  Results { ended: pool.ended, reused: if kept is none { none } else { pool.reused } }
 }
 
 // Whether the component's own process was seen to end, in a way that fits the outcome.
@@ -136,6 +150,64 @@ spec fn printed_by(component: Str) -> [u8] {
   Children<Text>.next.calls.flat_map(call => {
     if call.result is some(some(:output(key, bytes))) and key == component { bytes } else { [] }
   })
+}
+
+// Returns false if the component's script has to run.
+fn Pool.reuse(edit self, component: Str, declared: Component, kept: Cache?) -> Bool {
+  if not cache.can_keep(declared) { return false }
+  folder = kept else return false
+  max_bytes = @limits.max_output_bytes
+  lookup = @watch_during(() => folder.look_up(component, declared, max_bytes))
+  match take lookup {
+    :hit(notice) => {
+      logging.info("reused", [("component", "{component}")])
+      @ended[component] = :notice(notice)
+      @reused.add(component)
+      true
+    }
+    :miss(miss) => {
+      @misses.push(miss)
+      false
+    }
+  }
+}
+
+// Notices are kept before another script starts, since that one might change their inputs.
+fn Pool.keep_notices(edit self) {
+  while @misses.find_where(miss => @ended.has(miss.name)) is some(index) {
+    miss = copy @misses[index]
+    if @ended[miss.name] is :notice(accepted) {
+      notice = copy accepted
+      problem = @watch_during(() => miss.keep(notice))
+      if problem is some(reason) { log_not_kept(miss.name, reason) }
+    }
+
+    _ = @misses.remove(index)
+  }
+}
+
+fn log_not_kept(component: Str, reason: Str) {
+  logging.warn("not kept", [("component", "{component}"), ("problem", "{reason}")])
+}
+
+// Does some work on files, however slow, while the running scripts are still read and timed.
+fn Pool.watch_during<R: Owned>(edit self, work: concurrent fn() -> R) -> R {
+  (_, done) = tasks.race(() => @watch(), () => some(cores.without_blocking(work)) catch _ { none })
+  if take done is some(answer) { return answer }
+  @stop()
+  fail Interrupted {}
+}
+
+fn Pool.watch(edit self) {
+  claim @follows(old self)
+
+  loop {
+    invariant @follows(old self)
+
+    @processes.wait()
+    @handle_events()
+    if tasks.is_canceled() { return }
+  }
 }
 
 // If open files have run short, this tries again each time that another script ends and frees some.
@@ -205,10 +277,21 @@ fn Pool.wait(edit self, at_most: Duration) {
 
   tasks.limit_waits(at_most, () => @processes.wait())
   if tasks.is_canceled() {
-    @processes.stop_all()
-    for component, _ in @running { logging.warn("stopped", [("component", "{component}")]) }
+    @stop()
     fail Interrupted {}
   }
+
+  @handle_events()
+  @keep_notices()
+}
+
+fn Pool.stop(edit self) {
+  @processes.stop_all()
+  for component, _ in @running { logging.warn("stopped", [("component", "{component}")]) }
+}
+
+fn Pool.handle_events(edit self) {
+  claim @follows(old self)
 
   while @processes.next() is some(event) {
     invariant @follows(old self)

@@ -8,7 +8,7 @@ with Exec, Scripts = FakeExec.new(), Net = FakeStreams.new(), Log = FakeLog.new(
 // Runs the script "./NAME" for each name.
 fn run_named(names: [Text], jobs: Jobs = 4, timeout: Duration = 1m) -> Outcomes {
   limits = Limits { jobs, timeout, max_output_bytes: 1 << 20 }
-  run_all(Map.of(names, name => (copy name, Component { script: name })), ".", limits)
+  run_all(Map.of(names, name => (copy name, Component { script: name })), ".", limits).ended
 }
 
 fn prints_after(delay: Duration) -> Script { Script { steps: [:sleep(delay), :stdout("MIT")] } }

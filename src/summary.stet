@@ -17,8 +17,15 @@ pub fn exit_code(all: [Bundle], ended: Outcomes, write_errors: WriteErrors) -> u
 }
 
 // The summary, byte for byte. It's written apart from `render`, so that a slip can't change both.
-pub spec fn summary_text(plan: Manifest, ended: Outcomes, write_errors: WriteErrors) -> [u8] {
-  bundles_text(plan.bundles, ended, write_errors) + failures_text(plan.components.keys(), ended)
+pub spec fn summary_text(
+  plan: Manifest,
+  ended: Outcomes,
+  write_errors: WriteErrors,
+  reused: Set<Text>?,
+) -> [u8] {
+  bundles_text(plan.bundles, ended, write_errors)
+    + failures_text(plan.components.keys(), ended)
+    + reuse_text(reused, plan.components.size)
 }
 
 spec fn bundles_text(all: [Bundle], ended: Outcomes, write_errors: WriteErrors) -> [u8] {
@@ -31,6 +38,10 @@ spec fn failures_text(components: [Text], ended: Outcomes) -> [u8] {
   failed = components.count(name => ended.get(name) is some(:failed(_)))
   lines = components.flat_map(name => failure_text(name, ended))
   "Failed extractors: ".bytes + out_of(failed, components.size) + lines
+}
+
+spec fn reuse_text(reused: Set<Text>?, total: Int) -> [u8] {
+  if reused is some(names) { "Reused notices: ".bytes + out_of(names.size, total) } else { [] }
 }
 
 spec fn failure_text(component: Str, ended: Outcomes) -> [u8] {
@@ -58,12 +69,26 @@ spec fn entry(name: Str, text: [u8]) -> [u8] {
   "  ".bytes + name.bytes + ": ".bytes + text + "\n".bytes
 }
 
-// Everything is listed in the manifest's order, so that two runs can be compared.
-pub fn render(plan: Manifest, ended: Outcomes, write_errors: WriteErrors) -> Text {
+// Everything is listed in the manifest's order, so that two runs can be compared. `reused` is none
+// if there was no cache.
+pub fn render(
+  plan: Manifest,
+  ended: Outcomes,
+  write_errors: WriteErrors,
+  reused: Set<Text>? = none,
+) -> Text {
   proved require every name, _ in plan.components { ended.has(name) }
-  claim result.bytes == summary_text(plan, ended, write_errors)
+  claim result.bytes == summary_text(plan, ended, write_errors, reused)
 
-  list_bundles(plan.bundles, ended, write_errors) + list_failures(plan.components.keys(), ended)
+  list_bundles(plan.bundles, ended, write_errors)
+    + list_failures(plan.components.keys(), ended)
+    + count_reused(reused, plan.components.size)
+}
+
+fn count_reused(reused: Set<Text>?, total: Int) -> Text {
+  claim result.bytes == reuse_text(reused, total)
+
+  if reused is some(names) { "Reused notices: {names.size} of {total}\n" } else { "" }
 }
 
 fn list_bundles(all: [Bundle], ended: Outcomes, write_errors: WriteErrors) -> Text {

@@ -45,3 +45,9 @@ test "a bundle whose file wasn't written isn't called complete" {
   expect render(plan, all_good, write_errors)
     .starts_with("Complete bundles: 1 of 2\n  app: NOT WRITTEN, the disk is full\n")
 }
+
+test "with a cache, the last line counts the reused notices, even if there are none" {
+  (reused, line) = each((Set<Text>(), "0 of 3"), (Set<Text>.of(["c", "a"]), "2 of 3"))
+  expect render(two_bundles(), all_good, Map(), reused)
+    .ends_with("Failed extractors: 0 of 3\nReused notices: {line}\n")
+}
