@@ -116,8 +116,9 @@ fn main() -> u8 {
 
   options = cli.read<Options>("notices") catch e { return cli.report(e) }
 
-  // A signal cancels the run, which then needs long enough to stop its scripts.
-  (exit_code, received) = sockets.until_signal([:int, :term, :hup], runner.grace + 5s, () => {
+  // A signal cancels the run, which then needs long enough to stop its scripts and keep notices.
+  time_to_stop = runner.grace + 5s + if options.cache is none { 0s } else { runner.time_to_keep }
+  (exit_code, received) = sockets.until_signal([:int, :term, :hup], time_to_stop, () => {
     run(options) catch e {
       match e {
         manifest.Invalid(invalid) => report(2, "{options.manifest.text()}: {invalid.message}")

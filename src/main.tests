@@ -637,3 +637,55 @@ test "while an input or the cache doesn't answer, running scripts are still read
     expect not process.stderr().contains("not kept")
   })
 }
+
+test "a signal changes no bundle's file, but the notices that were accepted are kept" {
+  signal = each(unix.SignalKind.int, :term, :hup)
+  with_cached_example(() => {
+    process = start_command(cached_command)
+    wait(15s)
+    process.signal(signal)
+    expect process.wait_for_exit(5s) is not none and read_file("out/web.NOTICE.txt") is none
+    expect logged(run_command(cached_command).stderr)[..2] == ["starting a", "reused b"]
+  })
+}
+
+test "after a signal, the scripts are stopped at once, and a slow cache gets a minute" {
+  (path, stalled_for, lost) = each(
+    ("kept", 55s, ""),
+    ("team/LICENSE", 55s, ""),
+    ("kept", 65s, "a b"),
+    ("team/LICENSE", 65s, "b"),
+  )
+  with_cached_example(() => {
+    // The signal comes while b's notice is being kept, and a's is waiting behind it.
+    Exec.register("./c.sh", prints("C\n", after: 1h))
+    process = start_command(cached_command)
+    wait(5s)
+    scenarios.set_disk_fault(:stalled(path))
+    wait(30s)
+    process.signal(:term)
+    wait(100ms)
+    expect Exec.signals.has(:term)
+    wait(stalled_for)
+    scenarios.set_disk_fault(:ok)
+
+    expect process.wait_for_exit(1s) == 143 and read_file("out/cli.NOTICE.txt") is none
+    expect process.stderr().ends_with("notices: interrupted, so no file was written\n")
+    expect logged(process.stderr()).filter(line => line.starts_with("not kept"))
+      == lost.words().map(name => "not kept {name}: the run was stopped, and time ran out")
+    expect run_command(cached_command).stdout
+      .ends_with("notices: {2 - lost.words().count()} of 3\n")
+  })
+}
+
+test "a signal stops a run that's waiting to read an input" {
+  with_cached_example(() => {
+    scenarios.set_disk_fault(:stalled("team/LICENSE"))
+    process = start_command(cached_command)
+    wait(35s)
+    process.signal(:int)
+    expect process.wait_for_exit(1s) == 130 and Exec.calls == [["./a.sh"]]
+    scenarios.set_disk_fault(:ok)
+    expect logged(run_command(cached_command).stderr)[0] == "reused a"
+  })
+}

@@ -20,11 +20,15 @@ pub data Limits { jobs: Jobs, timeout: Duration, max_output_bytes: ByteCount }
 // `reused` has the components whose notices came from the cache, and is none without one.
 pub data Results { ended: Outcomes, reused: Set<Text>? }
 
-// The task was canceled, and the scripts that were running have been stopped.
+// The task was canceled, and the scripts that were running have been stopped. The accepted
+// notices have still been kept.
 pub data Interrupted {}
 
 // How long a script has to clean up, between SIGTERM and SIGKILL.
 pub const grace = 1s
+
+// How long a run that's been interrupted may spend on keeping the notices that it had accepted.
+pub const time_to_keep = 1m
 
 // How long a script's helpers, such as a `tee`, have to finish after the script itself has exited.
 const linger = 1s
@@ -288,6 +292,18 @@ fn Pool.wait(edit self, at_most: Duration) {
 fn Pool.stop(edit self) {
   @processes.stop_all()
   for component, _ in @running { logging.warn("stopped", [("component", "{component}")]) }
+
+  tasks.uncanceled(
+    time_to_keep,
+    () => for miss in @misses {
+      some(:notice(notice)) = @ended.get(miss.name) else continue
+      problem = cores.without_blocking(() => miss.keep(notice)) catch _ {
+        "the run was stopped, and time ran out"
+      }
+
+      if problem is some(reason) { log_not_kept(miss.name, reason) }
+    },
+  )
 }
 
 fn Pool.handle_events(edit self) {
