@@ -60,3 +60,4 @@ None.
 - After a signal, the scripts are stopped first. Then the run has up to a minute to keep the accepted
   notices that it hasn't kept yet, and warns of any that are left. A second Ctrl-C ends it at once.
 - If two runs keep a notice for the same state of a component, the later one stays.
+- A power cut may lose the notices that were kept just before it. Their scripts then run again.

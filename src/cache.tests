@@ -184,3 +184,18 @@ test "a notice that doesn't fit on the disk takes up none of it" {
   expect miss_for().keep("a longer notice") is some(reason) and reason.ends_with("the disk is full")
   expect io.list_names("kept").is_empty()
 }
+
+test "a change is seen anywhere in a long input" {
+  var contents = List.filled(300_000, u8(0))
+  io.save("one/LICENSE", contents)
+  keep("notice")
+  contents[each(0, 65_536, 299_999)] = 1
+  io.save("one/LICENSE", contents)
+  expect found() is none
+}
+
+test "a notice is still kept if another run makes its entry at the same moment" {
+  miss = miss_for()
+  Disk.open_to_change.answer_next(:failed(:exists))
+  expect miss.keep("notice") is none and found() == "notice".bytes
+}

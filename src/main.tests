@@ -689,3 +689,110 @@ test "a signal stops a run that's waiting to read an input" {
     expect logged(run_command(cached_command).stderr)[0] == "reused a"
   })
 }
+
+test "runs with different output folders can share a cache at the same time" {
+  with_cached_example(() => {
+    first = start_command("bundles.json --out one --timeout 1m --cache kept")
+    wait(each(0s, 1ms, 10s, 15s, 30s))
+    second = start_command("bundles.json --out two --timeout 1m --cache kept")
+    expect first.wait_for_exit(1m) == 0 and second.wait_for_exit(1m) == 0
+    expect not (first.stderr() + second.stderr()).contains("warn")
+    expect run_command(cached_command).stdout.ends_with("Reused notices: 2 of 3\n")
+    for out in ["one", "two", "out"] { expect read_file("{out}/app.NOTICE.txt") == complete_app }
+  })
+}
+
+test "whatever fails in one run, the later ones reuse only whole notices" {
+  with_cached_example(() => {
+    _ = simulate(() => run_command(cached_command))
+    for _ in 0..2 {
+      expect run_command(cached_command).exit_code == 0
+      expect read_file("out/app.NOTICE.txt") == complete_app
+    }
+  })
+}
+
+test "whatever fails in one run, the next mends the cache" {
+  with_cached_example(() => {
+    // The cache isn't synced, so a power cut after the next run could take its notices away again.
+    _ = simulate(except: [:power_loss], () => run_command(cached_command))
+    _ = run_command(cached_command)
+    expect run_command(cached_command).stdout.ends_with("Reused notices: 2 of 3\n")
+  })
+}
+
+// How one component is in one release. There are few choices, so that states come round again.
+data Checkout { version: Bool?, input: Input, script: Bool, script_fails: Bool }
+type Input = unlisted | missing | mit | bsd
+data Release { a: Checkout, b: Checkout, has_small_limit: Bool }
+type History = List<Release> where it.size <= 6
+
+// Writes the component's files, and returns what the manifest says of it.
+fn check_out(name: Str, checkout: Checkout, notice: Str) -> Component {
+  write_file("{name}.sh", "{checkout.script}")
+  write_file("{name}.txt", checkout.input.name)
+  if checkout.input is :missing { scenarios.remove_file("{name}.txt") }
+  Exec.register("./{name}.sh", Script {
+    ..prints(notice, after: 1s),
+    code: if checkout.script_fails { 1 } else { 0 },
+  })
+
+  Component {
+    script: "{name}.sh",
+    version: checkout.version.map(version => "{version}"),
+    inputs: if checkout.input is :unlisted { [] } else { ["{name}.txt"] },
+  }
+}
+
+test "a series of releases matches a model that remembers each accepted notice" (
+  history: History,
+  jobs: FewJobs,
+) {
+  with_example(() => {
+    var remembered = Map<Text, Text>()
+    for number, release in history + history {
+      var components = Map<Text, Component>(), sections = "", reused = 0, is_complete = true
+      for (name, checkout) in [("b", release.b), ("a", release.a)] {
+        // No two runs print the same, and only an unlimited run prints more than 10 bytes.
+        printed = if release.has_small_limit {
+          "{name}{number}"
+        } else {
+          "long notice {name}{number}"
+        }
+
+        components[name] = check_out(name, checkout, printed)
+        state = "{name} {json.encode(components[name])} {checkout.script} {checkout.input}"
+        is_tracked = checkout.input is :mit | :bsd
+          or (checkout.input is :unlisted and checkout.version is not none)
+
+        var body = printed
+        if remembered.get(state) is some(older)
+            and (older.size <= 10 or not release.has_small_limit) {
+          body = older
+          reused += 1
+        } else if checkout.script_fails {
+          body = "MISSING: its script crashed with exit code 1"
+          is_complete = false
+        } else if is_tracked {
+          remembered[state] = body
+        }
+
+        sections.add("\n==== {name} ====\n{body}\n")
+      }
+
+      write_file(
+        "bundles.json",
+        "\{\"components\": {json.encode(components)}, \"bundles\": \{\"x\": [\"b\", \"a\"]}}",
+      )
+      starts = Exec.calls.size
+      result = run_command(
+        "{cached_command} -j {jobs} --max-output {if release.has_small_limit { 10 } else { 99 }}"
+      )
+      expect read_file("out/x.NOTICE.txt")
+        == "{if is_complete { "" } else { "IN" }}COMPLETE license notices for x\n{sections}"
+      expect result.stdout.ends_with("Reused notices: {reused} of 2\n")
+        and Exec.calls.size == starts + 2 - reused
+      expect result.exit_code == if is_complete { 0 } else { 1 }
+    }
+  })
+}
