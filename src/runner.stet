@@ -161,7 +161,7 @@ fn Pool.reuse(edit self, component: Str, declared: Component, kept: Cache?) -> B
   if not cache.can_keep(declared) { return false }
   folder = kept else return false
   max_bytes = @limits.max_output_bytes
-  lookup = @watch_during(() => folder.look_up(component, declared, max_bytes))
+  lookup = @watch_during(() => folder.look_up(component, declared, max_bytes)) else fail @stop()
   match take lookup {
     :hit(notice) => {
       logging.info("reused", [("component", "{component}")])
@@ -176,18 +176,22 @@ fn Pool.reuse(edit self, component: Str, declared: Component, kept: Cache?) -> B
   }
 }
 
-// Notices are kept before another script starts, since that one might change their inputs.
-fn Pool.keep_notices(edit self) {
+// Keeps the notices of the scripts that have ended, before another can start and change their
+// inputs. Returns false if it was interrupted, and then the rest are still among the misses.
+fn Pool.keep_notices(edit self) -> Bool {
   while @misses.find_where(miss => @ended.has(miss.name)) is some(index) {
     miss = copy @misses[index]
-    if @ended[miss.name] is :notice(accepted) {
-      notice = copy accepted
-      problem = @watch_during(() => miss.keep(notice))
-      if problem is some(reason) { log_not_kept(miss.name, reason) }
-    }
-
+    if @ended[miss.name] is :notice(notice) and not @keep(miss, notice) { return false }
     _ = @misses.remove(index)
   }
+
+  true
+}
+
+fn Pool.keep(edit self, miss: Miss, notice: [u8]) -> Bool {
+  problem = @watch_during(() => miss.keep(notice)) else return false
+  if problem is some(reason) { log_not_kept(miss.name, reason) }
+  true
 }
 
 fn log_not_kept(component: Str, reason: Str) {
@@ -195,11 +199,10 @@ fn log_not_kept(component: Str, reason: Str) {
 }
 
 // Does some work on files, however slow, while the running scripts are still read and timed.
-fn Pool.watch_during<R: Owned>(edit self, work: concurrent fn() -> R) -> R {
+// Returns none if it was interrupted.
+fn Pool.watch_during<R: Owned>(edit self, work: concurrent fn() -> R) -> R? {
   (_, done) = tasks.race(() => @watch(), () => some(cores.without_blocking(work)) catch _ { none })
-  if take done is some(answer) { return answer }
-  @stop()
-  fail Interrupted {}
+  done
 }
 
 fn Pool.watch(edit self) {
@@ -280,30 +283,23 @@ fn Pool.wait(edit self, at_most: Duration) {
   claim @follows(old self)
 
   tasks.limit_waits(at_most, () => @processes.wait())
-  if tasks.is_canceled() {
-    @stop()
-    fail Interrupted {}
-  }
-
+  if tasks.is_canceled() { fail @stop() }
   @handle_events()
-  @keep_notices()
+  if not @keep_notices() { fail @stop() }
 }
 
-fn Pool.stop(edit self) {
+fn Pool.stop(edit self) -> Interrupted {
   @processes.stop_all()
   for component, _ in @running { logging.warn("stopped", [("component", "{component}")]) }
 
-  tasks.uncanceled(
-    time_to_keep,
-    () => for miss in @misses {
-      some(:notice(notice)) = @ended.get(miss.name) else continue
-      problem = cores.without_blocking(() => miss.keep(notice)) catch _ {
-        "the run was stopped, and time ran out"
-      }
+  _ = tasks.uncanceled(time_to_keep, () => @keep_notices())
+  for miss in @misses {
+    if bundles.has_notice(miss.name, @ended) {
+      log_not_kept(miss.name, "the run was stopped, and time ran out")
+    }
+  }
 
-      if problem is some(reason) { log_not_kept(miss.name, reason) }
-    },
-  )
+  Interrupted {}
 }
 
 fn Pool.handle_events(edit self) {
