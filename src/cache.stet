@@ -15,21 +15,31 @@ pub type Cache { folder: Path, base: Text }
 // All that a notice is known to depend on. `digests` are of the script, and then of each input.
 data State is Json { name: Text, declared: Component, digests: List<Text> }
 
+// Two states can only share a key if SHA-256 gives two texts the same digest.
+claim every a: State, b: State {
+  if json.encode(a) == json.encode(b) { json.try_decode<State>(json.encode(a)) == a and a == b }
+}
+
 // The digest of a State.
 type Key = Text
 
 pub type Lookup = hit(List<u8>) | miss(Miss)
 
 // A component that has no notice to reuse, and how it was before its script ran.
-pub type Miss { pub readonly name: Text, declared: Component, cache: Cache, before: Reading }
+pub type Miss {
+  pub readonly name: Text,
+  pub readonly declared: Component,
+  cache: Cache,
+  before: Reading,
+}
 
 type Reading = key(Key) | unreadable(Text)
 
 // This is 64 hex digits and a newline.
 const checksum_size = 65
 
-// Hashing this much takes a few milliseconds at most, and then other tasks get a turn.
-const chunk_size = 1 << 20
+// How much is hashed at a time, before other tasks get a turn.
+const chunk_size = 1 << 16
 
 pub fn Cache.open(folder: Path, base: Str) -> Cache {
   io.make_folders(folder, durable: false)
@@ -41,6 +51,27 @@ pub fn can_keep(declared: Component) -> Bool {
 }
 
 pub fn Cache.look_up(self, name: Str, declared: Component, max_bytes: Int) -> Lookup {
+  claim never uses files except [files.read]
+
+  // A hit is the entry for this component as it is now, and a miss remembers how that is.
+  claim if result is :hit(notice) {
+    notice.size <= max_bytes
+      and last Cache.current_key(cache, of, as_declared) returned key
+      and identical(cache, self)
+      and of == name
+      and as_declared == declared
+      and last Cache.read_entry(_, wanted, _) returned some(found)
+      and wanted == key
+      and found == notice
+  }
+
+  claim if result is :miss(miss) {
+    miss.name == name
+      and miss.declared == declared
+      and identical(miss.cache, self)
+      and if miss.before is :key(key) { Cache.current_key(self, name, declared) returned key }
+  }
+
   key = @current_key(name, declared) catch e {
     return :miss(Miss { name, declared, cache: self, before: :unreadable(e.unquoted()) })
   }
@@ -56,6 +87,17 @@ pub fn Cache.look_up(self, name: Str, declared: Component, max_bytes: Int) -> Lo
 
 // `notice` is what the component's script printed. Returns why it wasn't kept, if it wasn't.
 pub fn Miss.keep(self, notice: [u8]) -> Text? {
+  // It's only kept under the key from before the script, and only if that's still the key.
+  claim before Cache.write_entry(_, key, bytes) {
+    @before == :key(key)
+      and bytes == notice
+      and last Cache.current_key(@cache, @name, @declared) returned now
+      and now == key
+  }
+
+  claim never uses files except [files.read, Cache.write_entry]
+  claim if result is none { Cache.write_entry returned _ }
+
   key = match @before {
     :key(before) => before
     :unreadable(reason) => return reason
@@ -68,8 +110,21 @@ pub fn Miss.keep(self, notice: [u8]) -> Text? {
 }
 
 fn Cache.current_key(self, name: Str, declared: Component) -> Key {
+  claim if succeeds {
+    any digests: List<Text> {
+      digests.size == 1 + declared.inputs.size
+        and is_digest_of(digests[0], declared.script, @base)
+        and every index, input in declared.inputs { is_digest_of(digests[1 + index], input, @base) }
+        and result == codec.hex(sha256.sha256(json.encode(State { name, declared, digests })))
+    }
+  }
+
   var digests = List<Text>()
-  for written in [declared.script] + declared.inputs {
+  files = [declared.script] + declared.inputs
+  for index, written in files {
+    invariant digests.size == index
+    invariant every done in 0..index { is_digest_of(digests[done], files[done], @base) }
+
     path = system.any_path(manifest.locate(written, @base))
     digests.push(digest_file(path))
   }
@@ -77,15 +132,69 @@ fn Cache.current_key(self, name: Str, declared: Component) -> Key {
   codec.hex(sha256.sha256(json.encode(State { name, declared, digests })))
 }
 
+spec fn is_digest_of(digest: Str, written: Str, base: Str) -> Bool {
+  any digest_file(path) returned got {
+    path == system.any_path(manifest.locate(written, base)) and got == digest
+  }
+}
+
+// Whether every read of the file that was opened at this path has agreed with `contents`.
+spec fn was_read(path: Path, contents: [u8]) -> Bool {
+  every file_details.open_regular_file(opened) returned file {
+    opened != path or io.holds(file.name, contents)
+  }
+}
+
 // Only a regular file is opened, since a device may never end, and a pipe's bytes are for the
 // script.
 fn digest_file(path: Path) -> Text {
-  var hash = Sha256.new()
-  file_details.open_regular_file(path).read_with(chunk => hash.add(chunk))
+  claim never uses files except [files.read]
+  claim every contents: List<u8> {
+    if succeeds and was_read(path, contents) { result == codec.hex_of(sha256.sha256_of(contents)) }
+  }
+
+  file = file_details.open_regular_file(path)
+  var hash = Sha256.new(), buffer = List.filled(chunk_size, u8(0)), position = 0
+  spec var hashed: [u8] = []
+  loop {
+    invariant buffer.size == chunk_size and position == hashed.size
+    invariant every contents: List<u8> {
+      if io.holds(file.name, contents) {
+        position <= contents.size and hashed == contents[..position] and hash.has_input(hashed)
+      }
+    }
+
+    count = file.read_at(position, edit buffer)
+    if count == 0 { break }
+    spec earlier = hash
+    hash.add(buffer[..count])
+    prove if earlier.has_input(hashed) and position < 1 << 59 {
+      hash.has_input(hashed + buffer[..count])
+    } by {
+      hash.add_appends_input(earlier, hashed, buffer[..count])
+    }
+
+    spec hashed = hashed + buffer[..count]
+    position += count
+  }
+
+  prove if hash.has_input(hashed) { hash.digest_spec() == sha256.sha256_of(hashed) } by {
+    hash.digest_matches_spec(hashed)
+  }
+
   codec.hex(hash.digest())
 }
 
 fn Cache.read_entry(self, key: Key, max_bytes: Int) -> List<u8>? {
+  // Whatever the file holds, a notice only comes from an entry that's whole, and is for this key.
+  claim every contents: List<u8> {
+    if succeeds and result is some(notice) and was_read(@entry_path(key), contents) {
+      contents == entry_bytes(key, notice)
+    }
+  }
+
+  claim if succeeds and result is some(notice) { notice.size <= max_bytes }
+
   file = file_details.open_regular_file(@entry_path(key))
   size = file.size()
   if size < checksum_size or size - checksum_size > max_bytes { return none }
@@ -99,6 +208,12 @@ fn Cache.read_entry(self, key: Key, max_bytes: Int) -> List<u8>? {
 // replace all that may be in the way. An entry that's half written, or half lost in a power cut,
 // fails its checksum.
 fn Cache.write_entry(self, key: Key, notice: [u8]) {
+  claim before io.File.add(_, bytes) {
+    if io.File.add called { bytes == notice } else { bytes == checksum_of(key, notice) }
+  }
+
+  claim io.File.add.calls.size <= 2
+
   path = @entry_path(key)
   checksum = checksum_line(key, notice)
   file = create_afresh(path)
@@ -125,12 +240,29 @@ fn Cache.entry_path(self, key: Key) -> Path { "{@folder}/{key}" }
 
 // It covers the key too, so that an entry is no good under another's name.
 fn checksum_line(key: Key, notice: [u8]) -> Text {
-  var hash = Sha256.new()
+  claim result.bytes == checksum_of(key, notice)
+
+  var hash = Sha256.new(), position = 0
+  spec empty = hash
   hash.add(key)
-  for chunk in notice.chunks(chunk_size) {
-    hash.add(chunk)
+  proof hash.add_appends_input(empty, [], key.bytes)
+  while position < notice.size {
+    invariant 0 <= position <= notice.size and hash.has_input(key.bytes + notice[..position])
+
+    end = min(position + chunk_size, notice.size)
+    spec earlier = hash
+    hash.add(notice[position..end])
+    proof hash.add_appends_input(earlier, key.bytes + notice[..position], notice[position..end])
+    position = end
     _ = tasks.yield_now()
   }
 
+  proof hash.digest_matches_spec(key.bytes + notice)
   "{codec.hex(hash.digest())}\n"
 }
+
+spec fn checksum_of(key: Str, notice: [u8]) -> [u8] {
+  codec.hex_of(sha256.sha256_of(key.bytes + notice)) + "\n".bytes
+}
+
+spec fn entry_bytes(key: Str, notice: [u8]) -> [u8] { checksum_of(key, notice) + notice }
