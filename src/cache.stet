@@ -10,7 +10,7 @@ import tasks
 import ./manifest { Component }
 
 // The components' paths are absolute, or start from `base`.
-pub type Cache { folder: Path, base: Text }
+pub type Cache { pub readonly folder: Path, pub readonly base: Text }
 
 // All that a notice is known to depend on. `digests` are of the script, and then of each input.
 data State is Json { name: Text, declared: Component, digests: List<Text> }
@@ -26,12 +26,7 @@ type Key = Text
 pub type Lookup = hit(List<u8>) | miss(Miss)
 
 // A component that has no notice to reuse, and how it was before its script ran.
-pub type Miss {
-  pub readonly name: Text,
-  pub readonly declared: Component,
-  cache: Cache,
-  before: Reading,
-}
+pub type Miss { pub readonly name: Text, declared: Component, cache: Cache, before: Reading }
 
 type Reading = key(Key) | unreadable(Text)
 

@@ -40,6 +40,18 @@ claim before runner.run_all(components, _, limits, _) {
     and limits.max_output_bytes == options.max_output.bytes
 }
 
+// There's a cache only if one was named, and it looks for files where the scripts are looked for.
+claim before runner.run_all(_, base, _, kept) {
+  last cli.read<Options>(_, _, _, _, _) returned options
+    and if options.cache is some(named) {
+      kept is some(opened) and opened.folder == named.path() and opened.base == base
+    } else {
+      kept is none
+    }
+}
+
+claim never uses Miss.keep except [runner.run_all]
+
 // Whatever is saved or printed is the text for that manifest, and for what came of its scripts.
 claim before io.save(path, text, _) {
   last cli.read<Options>(_, _, _, _, _) returned options

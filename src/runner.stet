@@ -8,7 +8,7 @@ import logging
 import system
 import tasks
 import ./bundles { Outcomes }
-import ./cache { Cache, Miss }
+import ./cache { Cache, Lookup, Miss }
 import ./manifest { Component, locate }
 import ./outcomes { Outcome }
 
@@ -44,10 +44,10 @@ type Pool {
   processes: Children<Text>,
   running: Map<Text, Output> = Map(),
   ended: Outcomes = Map(),
-  reused: Set<Text> = Set(),
   misses: List<Miss> = [],  // Each stays until its script has ended and its notice is dealt with.
 }
   claim @running.size <= @limits.jobs
+  claim every name, _ in @running { not @ended.has(name) }
 
   // However much a script prints, what's held of it has a limit.
   claim every _, output in @running {
@@ -89,40 +89,85 @@ pub fn run_all(
     if started is :failed(:too_many) { Children<Text>.add.calls.size == Pool.finish.calls.size }
   }
 
-  // Every script has ended, and a notice is exactly what its own script printed.
+  // Unless its notice was reused, every script has ended, and a notice is exactly what it printed.
   claim if succeeds {
     every component, _ in components { result.ended.has(component) }
   }
 
   claim if succeeds {
-    every component, outcome in result.ended { has_ended(component, outcome) }
+    every component, outcome in result.ended {
+      result.is_reused(component) or has_ended(component, outcome)
+    }
   }
 
   claim if succeeds {
     every component, outcome in result.ended {
-      if outcome is :notice(notice) { notice == printed_by(component) }
+      if outcome is :notice(notice) {
+        result.is_reused(component) or notice == printed_by(component)
+      }
     }
   }
 
+  // A reused notice is the cache's for that same component, whose script is never started.
+  claim before Pool.look_up(_, component, declared, folder) {
+    components.get(component) == declared
+      and (declared.version is not none or declared.inputs.size > 0)
+      and kept is some(given)
+      and identical(folder, given)
+      and Pool.start(_, component, _) never called
+  }
+
+  claim if succeeds {
+    every component: Text {
+      if result.is_reused(component) {
+        result.ended.get(component) is some(:notice(notice))
+          and was_hit(component, notice)
+          and Pool.start(_, component, _) never called
+      }
+    }
+  }
+
+  claim if succeeds { (result.reused is none) == (kept is none) }
+
+  // All that's ever kept is an accepted notice, for the component whose script printed it.
+  claim before Pool.keep(_, miss, notice) {
+    has_ended(miss.name, :notice(notice)) and notice == printed_by(miss.name)
+  }
+
+  claim never uses Cache.look_up except [Pool.look_up]
+  claim never uses Miss.keep except [Pool.keep]
+
   // The scripts get no input, so they need no room to queue it.
-  var pool = Pool { limits, processes: Children<Text>.new(0) }
+  var pool = Pool { limits, processes: Children<Text>.new(0) }, reused = Map<Text, List<u8>>()
   for component, declared in components {
     invariant pool.limits == limits
-    invariant every name, _ in components { _rest.has(name) or pool.has(name) }
+    invariant every name, _ in components { _rest.has(name) or pool.has(name) or reused.has(name) }
     invariant every name: Text {
       if pool.has(name) { not _rest.has(name) }
     }
 
     invariant Pool.start.calls.size == pool.running.size + Pool.finish.calls.size
-    invariant every name, outcome in pool.ended { has_ended(name, outcome) }
+    invariant pool.fits_events()
+    invariant kept is not none or reused.is_empty()
+    invariant every name, notice in reused {
+      was_hit(name, notice) and not _rest.has(name) and not pool.has(name)
+    }
+
     invariant every name: Text {
-      if pool.held(name) is some(bytes) { bytes == printed_by(name) }
+      if Pool.start(_, name, _) called { pool.has(name) }
     }
 
     pool.wait_until_at_most(limits.jobs - 1)
-    if not pool.reuse(component, declared, kept) {
+    prove pool.fits_events()
+    found = pool.reuse(component, declared, kept)
+    prove pool.fits_events()
+    if take found is some(notice) {
+      reused[component] = notice
+    } else {
       started = pool.start(component, locate(declared.script, base))
+      prove pool.fits_events()
       pool.add(component, started)
+      prove pool.fits_events()
     }
 
     // Output is only read, and time limits are only enforced, in a wait. With many jobs, a round of
@@ -131,7 +176,40 @@ pub fn run_all(
   }
 
   pool.wait_until_at_most(0)
-  Results { ended: pool.ended, reused: if kept is none { none } else { pool.reused } }
+  prove pool.fits_events()
+  prove every name, _ in components { pool.has(name) or reused.has(name) }
+  prove every name, _ in components { pool.ended.has(name) or reused.has(name) }
+  Results.of(pool.ended, reused, has_cache: kept is not none)
+}
+
+fn Results.of(take ran: Outcomes, reused: Map<Text, List<u8>>, has_cache: Bool) -> Results {
+  proved require has_cache or reused.is_empty()
+  claim (result.reused is not none) == has_cache
+  claim every name, _ in old ran { result.ended.has(name) }
+  claim every name, _ in reused { result.ended.has(name) }
+
+  claim every name: Text { result.is_reused(name) == reused.has(name) }
+  claim every name: Text {
+    if reused.get(name) is some(notice) {
+      result.ended.get(name) is some(:notice(bytes)) and bytes == notice
+    } else {
+      result.ended.get(name) == (old ran).get(name)
+    }
+  }
+
+  var ended = ran
+  for name, notice in reused { ended[name] = :notice(notice) }
+  Results { ended, reused: if has_cache { Set.of(reused.keys()) } else { none } }
+}
+
+spec fn Results.is_reused(self, component: Str) -> Bool {
+  @reused is some(names) and names.has(component)
+}
+
+spec fn was_hit(component: Str, notice: [u8]) -> Bool {
+  any Pool.look_up(_, name, _, _) returned lookup {
+    name == component and lookup is :hit(found) and found == notice
+  }
 }
 
 // Whether the component's own process was seen to end, in a way that fits the outcome.
@@ -156,30 +234,56 @@ spec fn printed_by(component: Str) -> [u8] {
   })
 }
 
-// Returns false if the component's script has to run.
-fn Pool.reuse(edit self, component: Str, declared: Component, kept: Cache?) -> Bool {
-  if not cache.can_keep(declared) { return false }
-  folder = kept else return false
-  max_bytes = @limits.max_output_bytes
-  lookup = @watch_during(() => folder.look_up(component, declared, max_bytes)) else fail @stop()
-  match take lookup {
+// Returns the component's kept notice, or none if its script has to run.
+fn Pool.reuse(edit self, component: Str, declared: Component, kept: Cache?) -> List<u8>? {
+  claim if succeeds and result is some(notice) { kept is not none and was_hit(component, notice) }
+  claim @has_same_components(old self)
+  claim @follows(old self)
+  claim before Pool.keep(_, miss, notice) { (old self).leads_to(miss.name, notice) }
+
+  if not cache.can_keep(declared) { return none }
+  match @look_up(component, declared, try kept) {
     :hit(notice) => {
       logging.info("reused", [("component", "{component}")])
-      @ended[component] = :notice(notice)
-      @reused.add(component)
-      true
+      notice
     }
     :miss(miss) => {
       @misses.push(miss)
-      false
+      none
     }
   }
+}
+
+fn Pool.look_up(edit self, component: Str, declared: Component, folder: Cache) -> Lookup {
+  claim if succeeds {
+    any Cache.look_up(of, name, as_declared, max_bytes) returned lookup {
+      identical(of, folder)
+        and name == component
+        and as_declared == declared
+        and max_bytes == @limits.max_output_bytes
+        and identical(lookup, result)
+    }
+  }
+
+  claim @has_same_components(old self)
+  claim @follows(old self)
+  claim before Pool.keep(_, miss, notice) { (old self).leads_to(miss.name, notice) }
+
+  max_bytes = @limits.max_output_bytes
+  @watch_during(() => folder.look_up(component, declared, max_bytes)) else fail @stop()
 }
 
 // Keeps the notices of the scripts that have ended, before another can start and change their
 // inputs. Returns false if it was interrupted, and then the rest are still among the misses.
 fn Pool.keep_notices(edit self) -> Bool {
+  claim @has_same_components(old self)
+  claim @follows(old self)
+  claim before Pool.keep(_, miss, notice) { (old self).leads_to(miss.name, notice) }
+
   while @misses.find_where(miss => @ended.has(miss.name)) is some(index) {
+    invariant @has_same_components(old self)
+    invariant @follows(old self)
+
     miss = copy @misses[index]
     if @ended[miss.name] is :notice(notice) and not @keep(miss, notice) { return false }
     _ = @misses.remove(index)
@@ -189,6 +293,10 @@ fn Pool.keep_notices(edit self) -> Bool {
 }
 
 fn Pool.keep(edit self, miss: Miss, notice: [u8]) -> Bool {
+  claim before Miss.keep(of, bytes) { identical(of, miss) and bytes == notice }
+  claim @has_same_components(old self)
+  claim @follows(old self)
+
   problem = @watch_during(() => miss.keep(notice)) else return false
   if problem is some(reason) { log_not_kept(miss.name, reason) }
   true
@@ -206,9 +314,11 @@ fn Pool.watch_during<R: Owned>(edit self, work: concurrent fn() -> R) -> R? {
 }
 
 fn Pool.watch(edit self) {
+  claim @has_same_components(old self)
   claim @follows(old self)
 
   loop {
+    invariant @has_same_components(old self)
     invariant @follows(old self)
 
     @processes.wait()
@@ -230,10 +340,13 @@ fn Pool.start(edit self, component: Str, path: Str) -> exec.StartResult {
   }
 
   claim if succeeds and result is :failed(:too_many) { @running.is_empty() }
+  claim @has_same_components(old self)
   claim @follows(old self)
+  claim before Pool.keep(_, miss, notice) { (old self).leads_to(miss.name, notice) }
 
   var started = try_to_start(path)
   while started is :failed(:too_many) and not @running.is_empty() {
+    invariant @has_same_components(old self)
     invariant @follows(old self)
 
     @wait_until_at_most(@running.size - 1)
@@ -258,7 +371,7 @@ fn try_to_start(path: Str) -> exec.StartResult {
 }
 
 fn Pool.add(edit self, component: Str, take started: exec.StartResult) {
-  proved require @running.size < @limits.jobs and not @running.has(component)
+  proved require @running.size < @limits.jobs and not @has(component)
 
   if not @processes.add(component, started, @limits.timeout, exec.StopOptions { grace }) {
     panic("each component is started only once")
@@ -269,9 +382,12 @@ fn Pool.add(edit self, component: Str, take started: exec.StartResult) {
 
 fn Pool.wait_until_at_most(edit self, still_running: Int) {
   claim if succeeds { @running.size <= still_running }
+  claim @has_same_components(old self)
   claim @follows(old self)
+  claim before Pool.keep(_, miss, notice) { (old self).leads_to(miss.name, notice) }
 
   while @running.size > still_running {
+    invariant @has_same_components(old self)
     invariant @follows(old self)
 
     @wait(at_most: forever)
@@ -280,7 +396,9 @@ fn Pool.wait_until_at_most(edit self, still_running: Int) {
 
 // Waits until some script prints or ends. Even with 0s, it handles what has happened so far.
 fn Pool.wait(edit self, at_most: Duration) {
+  claim @has_same_components(old self)
   claim @follows(old self)
+  claim before Pool.keep(_, miss, notice) { (old self).leads_to(miss.name, notice) }
 
   tasks.limit_waits(at_most, () => @processes.wait())
   if tasks.is_canceled() { fail @stop() }
@@ -289,6 +407,10 @@ fn Pool.wait(edit self, at_most: Duration) {
 }
 
 fn Pool.stop(edit self) -> Interrupted {
+  claim @has_same_components(old self)
+  claim @follows(old self)
+  claim before Pool.keep(_, miss, notice) { (old self).leads_to(miss.name, notice) }
+
   @processes.stop_all()
   for component, _ in @running { logging.warn("stopped", [("component", "{component}")]) }
 
@@ -303,9 +425,11 @@ fn Pool.stop(edit self) -> Interrupted {
 }
 
 fn Pool.handle_events(edit self) {
+  claim @has_same_components(old self)
   claim @follows(old self)
 
   while @processes.next() is some(event) {
+    invariant @has_same_components(old self)
     invariant @follows(old self)
 
     match event {

@@ -4,6 +4,13 @@ part of runner
 // Whether the component is running or has ended.
 spec fn Pool.has(self, component: Str) -> Bool { @running.has(component) or @ended.has(component) }
 
+// This is the part of `follows` that isn't about events, and is much quicker to use on its own.
+spec fn Pool.has_same_components(self, earlier: Pool) -> Bool {
+  @limits == earlier.limits
+    and @running.size <= earlier.running.size
+    and every name: Text { @has(name) == earlier.has(name) }
+}
+
 // What's held of a component's output, or none if that was thrown away.
 spec fn Pool.held(self, component: Str) -> [u8]? {
   if @running.get(component) is some(output) {
@@ -12,6 +19,13 @@ spec fn Pool.held(self, component: Str) -> [u8]? {
     if outcome is :notice(bytes) { bytes } else { none }
   } else {
     []
+  }
+}
+
+// Whether each outcome, and all the output that's held, is what the scripts were seen to give.
+spec fn Pool.fits_events(self) -> Bool {
+  every name, outcome in @ended { has_ended(name, outcome) } and every name: Text {
+    if @held(name) is some(bytes) { bytes == printed_by(name) }
   }
 }
 
@@ -28,4 +42,11 @@ spec fn Pool.follows(self, earlier: Pool) -> Bool {
         earlier.held(name) is some(then) and now == then + printed_by(name)
       }
     }
+}
+
+// Whether the component has this notice, once the events since this pool have been applied.
+spec fn Pool.leads_to(self, component: Str, notice: [u8]) -> Bool {
+  (@ended.get(component) == :notice(notice) or has_ended(component, :notice(notice)))
+    and @held(component) is some(then)
+    and notice == then + printed_by(component)
 }
