@@ -238,21 +238,16 @@ fn checksum_line(key: Key, notice: [u8]) -> Text {
   claim result.bytes == checksum_of(key, notice)
 
   var hash = Sha256.new(), position = 0
-  spec empty = hash
   hash.add(key)
-  proof hash.add_appends_input(empty, [], key.bytes)
   while position < notice.size {
     invariant 0 <= position <= notice.size and hash.has_input(key.bytes + notice[..position])
 
     end = min(position + chunk_size, notice.size)
-    spec earlier = hash
     hash.add(notice[position..end])
-    proof hash.add_appends_input(earlier, key.bytes + notice[..position], notice[position..end])
     position = end
     _ = tasks.yield_now()
   }
 
-  proof hash.digest_matches_spec(key.bytes + notice)
   "{codec.hex(hash.digest())}\n"
 }
 

@@ -281,7 +281,6 @@ fn Pool.keep_notices(edit self) -> Bool {
   claim before Pool.keep(_, miss, notice) { (old self).leads_to(miss.name, notice) }
 
   while @misses.find_where(miss => @ended.has(miss.name)) is some(index) {
-    invariant @has_same_components(old self)
     invariant @follows(old self)
 
     miss = copy @misses[index]
@@ -318,7 +317,6 @@ fn Pool.watch(edit self) {
   claim @follows(old self)
 
   loop {
-    invariant @has_same_components(old self)
     invariant @follows(old self)
 
     @processes.wait()
@@ -346,7 +344,6 @@ fn Pool.start(edit self, component: Str, path: Str) -> exec.StartResult {
 
   var started = try_to_start(path)
   while started is :failed(:too_many) and not @running.is_empty() {
-    invariant @has_same_components(old self)
     invariant @follows(old self)
 
     @wait_until_at_most(@running.size - 1)
@@ -387,7 +384,6 @@ fn Pool.wait_until_at_most(edit self, still_running: Int) {
   claim before Pool.keep(_, miss, notice) { (old self).leads_to(miss.name, notice) }
 
   while @running.size > still_running {
-    invariant @has_same_components(old self)
     invariant @follows(old self)
 
     @wait(at_most: forever)
