@@ -199,3 +199,9 @@ test "a notice is still kept if another run makes its entry at the same moment" 
   Disk.open_to_change.answer_next(:failed(:exists))
   expect miss.keep("notice") is none and found() == "notice".bytes
 }
+
+test "a folder that's there but can't be used isn't refused, and only fails to keep" {
+  file_details.chmod("kept", each(0, 0o555))
+  :miss(miss) = Cache.open("kept", "one").look_up("zlib", zlib, 100) else panic("nothing is kept")
+  expect miss.keep("notice") is some(reason) and reason.ends_with("{system.FsError.denied}")
+}

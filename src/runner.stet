@@ -273,8 +273,8 @@ fn Pool.look_up(edit self, component: Str, declared: Component, folder: Cache) -
   @watch_during(() => folder.look_up(component, declared, max_bytes)) else fail @stop()
 }
 
-// Keeps the notices of the scripts that have ended, before another can start and change their
-// inputs. Returns false if it was interrupted, and then the rest are still among the misses.
+// Keeps the notices of the scripts that have ended, without leaving it for later, when their inputs
+// may have changed. Returns false if it was interrupted, and the rest are then still misses.
 fn Pool.keep_notices(edit self) -> Bool {
   claim @has_same_components(old self)
   claim @follows(old self)
