@@ -14,7 +14,8 @@ None.
    no other bundle. An older notice never stands in for it.
 5. A bundle's file is written only after all of its scripts have ended.
 6. No more scripts run at once than I allowed, and one that hangs is stopped at its time limit, unless
-   the run is suspended (see README.md). Large inputs or a slow cache never get a healthy one called hung.
+   the run is suspended (see README.md). Large inputs or a slow cache never get a healthy one
+   called hung.
 7. Output that was cut short at a limit is never used as a notice.
 8. A reused notice is, byte for byte, one that was accepted for that same component, declared the same
    way, with the same script and inputs.
@@ -47,7 +48,8 @@ None.
 - If standard error is full, as under a pager, the scripts carry on and the log's lines wait in memory,
   until the next one is logged. None is dropped, so the files aren't written until all have been read.
 - Files are written once all the scripts of the run have ended. Ctrl-C, SIGTERM or SIGHUP before that
-  stops the scripts and changes no file. During the writing, it stops that, and the summary is printed.
+  stops the scripts and changes no bundle's file. During the writing, it stops that, and the summary is
+  printed.
 - A file is replaced whole or not at all. If it can't be, any older file stays, the summary says
   NOT WRITTEN, and the other files are still written. Files of other names are never touched.
 - A bundle's file that's a symbolic link is NOT WRITTEN. If the manifest is a link, its scripts' paths

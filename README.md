@@ -20,16 +20,17 @@ One of the example's scripts fails on purpose, so that exits with 1 and prints:
 | `-t`, `--timeout DURATION` | The time limit for each script, such as `30s` or `5m`. Required |
 | `-j`, `--jobs N` | The most scripts to run at once, 4 by default. If open files run short, the next script waits for room, and its time limit counts from its real start |
 | `--max-output SIZE` | Stop and fail a script that prints more than this, `64M` (67,108,864 bytes) by default. The limit is for each script, and output is held in memory |
+| `--cache FOLDER` | Keep accepted notices in this folder, and reuse those of components that haven't changed. It's made if it's missing |
 
-The exit code is 0 if every bundle is complete, 1 if one isn't, 2 if the options, the manifest or the
+The exit code is 0 if every bundle is complete, 1 if one isn't, 2 if the options, the manifest or a
 folder were refused, and 3 if a file or the summary couldn't be written.
 
 ## The manifest
 
     {
       "components": {
-        "parser": "parser/notice.sh",
-        "icons": "icons/notice.sh",
+        "parser": {"script": "parser/notice.sh", "inputs": ["parser/LICENSE"]},
+        "icons": {"script": "icons/notice.sh", "version": "2.0"},
         "crypto": "crypto/notice.sh"
       },
       "bundles": {
@@ -37,6 +38,10 @@ folder were refused, and 3 if a file or the summary couldn't be written.
         "server": ["parser", "crypto"]
       }
     }
+
+A component is the path of its script, or an object in which only `script` is required. `version` is
+any text, and `inputs` are the files that the notice depends on, located as scripts are. Those two are
+for `--cache`.
 
 A script is any executable file, named by a path that's absolute or starts from the manifest's folder.
 It runs in its own folder, with your environment, no arguments and no input, and prints its notice on
@@ -48,6 +53,37 @@ tool that starts one has to be run without it, as with Gradle's `--no-daemon`.
 A suspended run, as after Ctrl-Z, doesn't watch its scripts, which carry on. One that runs over its
 time limit but ends cleanly meanwhile is accepted, and a healthy one that's waiting to print can be
 called hung.
+
+## Reusing notices
+
+    tmp/main example/bundles.json --out tmp/notices --timeout 30s --cache tmp/kept
+
+The second time, that only runs crypto's script, and the summary ends with:
+
+    Reused notices: 2 of 3
+
+A component with a version or inputs has its accepted notice kept. One with neither is always run. The
+notice is reused, and the script isn't started, if all of these are as they were when it was printed:
+
+- the component's name;
+- all that the manifest says of it, with its paths as they're written;
+- the bytes of its script and of each input, following links.
+
+**A change to anything else goes unnoticed until you change the version.** That includes the
+environment, a file that isn't listed, a tool that the script runs and the script's permissions. So
+does a change to an input that's made and undone while the script runs.
+
+File times, the bundles and the checkout's location don't matter. Notices of earlier states stay, so
+going back to an older release reuses them. Nothing is pruned, and you can delete the folder between
+runs. Runs with different output folders can share it at the same time. Anyone who can write to it can
+put a notice there, so share it only with people that you trust.
+
+- A failure is never kept, and an older notice never stands in for a script that fails.
+- A notice isn't kept if the script or an input can't be read, is no regular file or differs after the
+  script from what it was before, or if the cache can't be written. It's still used, the exit code
+  doesn't change, and a warning in the log says why.
+- A kept notice that's damaged, can't be read or is over `--max-output` counts as absent.
+- A run that's stopped by a signal still keeps the notices that it had accepted.
 
 ## What it writes
 
@@ -63,15 +99,16 @@ order. This is the example's server.NOTICE.txt:
     MISSING: its script crashed with exit code 1
 
 Standard error gets a line of JSON when each script starts, and another when it ends or times out,
-with its exit status and the end of its own errors, up to 1,000 bytes.
+with its exit status and the end of its own errors, up to 1,000 bytes. A reused component has one
+line, `reused`, in their place. A bundle's file doesn't show whether a notice was reused.
 
 ## What's proved
 
 These hold for any manifest, and for scripts that do anything. Each says where its proof stops.
 
 - **The manifest.** If it's accepted, the run's bundles are those in the file that you named, with
-  their components in the order written, and none is empty. Only components that are in a bundle are
-  run. Which manifests are accepted is only tested.
+  their components in the order written and declared as written, and none is empty. Only components
+  that are in a bundle are run. Which manifests are accepted is only tested.
 - **Once.** A run starts at most one process for each component. A start is only tried again if it was
   refused for lack of open files. Turning the manifest's path into a program and a working folder is
   only tested.
@@ -84,17 +121,28 @@ These hold for any manifest, and for scripts that do anything. Each says where i
   typed, which is never changed. That it's then stopped on time is only tested.
 - **`--max-output`.** No more than that is kept of what a running script has printed. Its default, and
   that a script which prints more is stopped, are only tested.
-- **Notices.** A component has a notice only if its own script exited with 0 and all of its output was
-  read. The notice is exactly that output, and if it's UTF-8, it isn't only whitespace. A script that
-  ended that way can only be failed for printing nothing or too much. That it really did is only
-  tested, and so is spotting blank output in UTF-16.
-- **Files.** None is saved until every script has been seen to end. What's saved is a title and then one
-  section for each component, in the manifest's order, with its whole notice or else MISSING and its
-  failure. The first word is COMPLETE exactly when every component has a notice. How the file's name
-  is spelled, and that no two bundles share one, are only tested.
+- **Notices.** Unless it's reused, a component has a notice only if its own script exited with 0 and
+  all of its output was read. The notice is exactly that output, and if it's UTF-8, it isn't only
+  whitespace. A script that ended that way can only be failed for printing nothing or too much. That it
+  really did is only tested, and so is spotting blank output in UTF-16.
+- **Keeping.** All that's handed to the cache is a notice that was accepted in this run, for the
+  component whose script printed it. It's only written if the script and inputs, read again, give the
+  same key as before the script started. That accepted notices do get kept, even after a signal, is
+  only tested.
+- **Reusing.** A notice is only reused with `--cache`, for a component with a version or inputs, and its
+  script is then never started. It's within `--max-output`, and comes whole from an entry whose checksum
+  covers both the notice and the component's present key. A key is the SHA-256 of the name, all that the
+  manifest says of the component, and the SHA-256 of its script and of each input, if those don't
+  change while they're being read. That a notice which could be reused is reused, and turning a
+  manifest's path into a file, are only tested.
+- **Files.** No bundle's file is saved until every script that ran has been seen to end. What's saved
+  is a title and then one section for each component, in the manifest's order, with its whole notice or
+  else MISSING and its failure. The first word is COMPLETE exactly when every component has a notice.
+  How the file's name is spelled, and that no two bundles share one, are only tested.
 - **The summary.** It calls a bundle complete exactly when every component has a notice and no error
   was recorded for its file, and then that file was saved. Its counts, its missing components and its
-  failed extractors are exactly those of the run. That a summary is printed at all is only tested.
+  failed extractors are exactly those of the run, and so is its count of reused notices. That a summary
+  is printed at all is only tested.
 - **The exit code.** A run exits with 0 only if every bundle is complete and its file was saved. The
   other codes, and that a good run does exit with 0, are only tested.
 - **The log.** When standard error takes only some of the lines that are waiting, or part of one, exactly
@@ -102,13 +150,15 @@ These hold for any manifest, and for scripts that do anything. Each says where i
 
 The proofs start from the options as Stet's `cli` library parsed them, and take the word of `children`
 for what each process printed and how it ended, and of `exec` that a script which it refused for lack of
-open files didn't run.
+open files didn't run. That a reused notice is one that an earlier run accepted also rests on SHA-256
+having no collisions, and on nobody forging an entry.
 
 ## What's only tested
 
 Besides what's named above: parsing the options, which kind of failure a script is blamed for,
-signals, keeping a second run out of the folder, replacing a file whole, and what the log says.
-Those are tested on a simulated machine, against a model and with injected faults, and the scripts in
-test/ run the built program on real processes.
+signals, keeping a second run out of the folder, replacing a file whole, what the log says, sharing a
+cache, and that large inputs or a slow cache don't hold up the running scripts. Those are tested on a
+simulated machine, against a model and with injected faults, and the scripts in test/ run the built
+program on real processes.
 
 That `children` only reports on a script that's running is checked at run time, by a panic.

@@ -1,7 +1,7 @@
 {
   "components": {
-    "parser": "parser/notice.sh",
-    "icons": "icons/notice.sh",
+    "parser": {"script": "parser/notice.sh", "inputs": ["parser/LICENSE"]},
+    "icons": {"script": "icons/notice.sh", "version": "2.0"},
     "crypto": "crypto/notice.sh"
   },
   "bundles": {
