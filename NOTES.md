@@ -1,7 +1,11 @@
 # Notes
 
 ## Open questions
-None.
+- **What should `{bundle}` be for a component that's in several bundles?** It's meant to name the
+  bundle that the notice is for. That would take one run of the script for each bundle, but SPEC.md and
+  rule 2 allow only one in all, and passing the first bundle's name would put the wrong product in the
+  others' notices. So for now, such a manifest is refused. The way round it is to declare a component
+  for each bundle, with the same script. Should the script run once for each bundle instead?
 
 ## Rules that always hold
 1. A bundle's notices are in the order that I declared, whatever order the scripts finished in, and
@@ -18,12 +22,24 @@ None.
    called hung.
 7. Output that was cut short at a limit is never used as a notice.
 8. A reused notice is, byte for byte, one that was accepted for that same component, declared the same
-   way, with the same script and inputs.
+   way, with the same script and inputs, and the same arguments once they're filled in. So a notice
+   that was printed for one `{bundle}` is never reused for another.
+9. A script gets exactly its own component's arguments, filled in, and no others.
+10. A manifest without `args` gives the same results as before there were any, and the notices that
+    were kept then are still reused.
 
 ## Other rules
 - A manifest is refused, before any script runs, if it has no bundles, an empty bundle, a component
   twice in one bundle, a component that isn't declared, a repeated or unknown JSON key, or a
   version or an input that's blank or null.
+- `"args": null` is refused. So is a mistake in the `args` of a component that's in no bundle, where
+  `{bundle}` counts as empty.
+- Arguments are checked once they're filled in, so a NUL in a version is only refused if `{version}`
+  is used.
+- Arguments that are too long for Linux can't be passed, so they're refused. That's one of 128K or more,
+  or a list that's over `getconf ARG_MAX`, usually 2M, counting 9 more bytes for each argument. The
+  environment and the script's name share that room, and aren't counted. If they tip a list over, its
+  script can't be started, and fails.
 - A name can't be blank or hold control characters. A bundle's name can't hold a slash, and two
   bundles' names can't differ only in case, since they would share a file on some disks.
 - Scripts start in the order that the bundles first name them. A component that's in no bundle isn't
@@ -56,6 +72,7 @@ None.
   start from the link's folder.
 - A second run is refused while another is using the same output folder.
 - The order of a component's inputs is part of how it's declared. `"inputs": []` is the same as none.
+- `args` count as they're written too, so changing `{component}` to the name itself runs the script again.
 - A component's script and inputs are read when its turn to start comes, and again once its script has
   ended. So it sees what an earlier script did to them. No script is started during that reading, or
   while the cache is being read or written.
