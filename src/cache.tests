@@ -205,3 +205,22 @@ test "a folder that's there but can't be used isn't refused, and only fails to k
   :miss(miss) = Cache.open("kept", "one").look_up("zlib", zlib, 100) else panic("nothing is kept")
   expect miss.keep("notice") is some(reason) and reason.ends_with("{system.FsError.denied}")
 }
+
+// These were written by a build from before components had `args`.
+test "the entries that an earlier release kept are still found" {
+  (declared, key, checksum) = each(
+    (
+      Component { script: "notice.sh", version: "1.3" },
+      "3d23e949023966c0fcb31e4074608c5ce6843f539ab8d1cd046e7e2cd86c1f28",
+      "a61b7c3030e9c1b739e58397fd2e2309a2151244d516dc67163a8426032095e7",
+    ),
+    (
+      Component { script: "notice.sh", inputs: ["LICENSE"] },
+      "aa19ca92d0fa1f4ca067a8e7880f3373f31bdb6d9b5abdb6862faed4fa5f7b01",
+      "d4327a356a5b7c2be2ecb1597af43d50e0fdfdf4a08eb406d20cba64238c298d",
+    ),
+  )
+  io.save("one/notice.sh", "#!/bin/sh\necho MIT\n")
+  io.save("kept/{key}", "{checksum}\nMIT\n")
+  expect found(declared: declared) == "MIT\n".bytes
+}
