@@ -2,18 +2,34 @@
 import json { Json }
 import system
 import unicode
+import ./arguments { Arguments }
 
 // The manifest as it's written, before any check.
 data Document is Json { components: Map<Text, Declaration>, bundles: Map<Text, List<Text>> }
 
-type Declaration = path(Text) | object(Component)
+type Declaration = path(Text) | object(Members)
 
 Declaration is Json { tag = :untagged }
 
-// All that the manifest says of a component, with its paths as they're written.
-pub data Component { script: Text, version: Text? = none, inputs: List<Text> = [] }
+data Members { script: Text, version: Text? = none, inputs: List<Text> = [], args: List<Text> = [] }
 
-pub Component is Json { null_is_none = false }
+Members is Json { null_is_none = false }
+
+// All that the manifest says of a component, with its paths as they're written. Its JSON goes into
+// the cache's keys. An empty `args` is none, which JSON leaves out, so that older keys still match.
+pub data Component {
+  script: Text,
+  version: Text? = none,
+  inputs: List<Text> = [],
+  args: Arguments? = none,
+}
+
+pub Component is Json
+
+// What its script gets.
+pub fn Component.filled_args(self) -> [Text] {
+  if @args is some(args) { args.filled } else { [] }
+}
 
 // `components` are names, in the order that their notices have to appear.
 pub data Bundle { name: Text, components: List<Text> }
@@ -53,9 +69,18 @@ spec fn Manifest.runs_only(self, declared: Map<Text, Declaration>) -> Bool {
 
 spec fn Declaration.says(self, component: Component) -> Bool {
   match self {
-    :path(script) =>
-      component.script == script and component.version is none and component.inputs.is_empty()
-    :object(written) => component == written
+    :path(script) => component.script == script
+      and component.version is none
+      and component.inputs.is_empty()
+      and component.args is none
+    :object(written) => component.script == written.script
+      and component.version == written.version
+      and component.inputs == written.inputs
+      and if component.args is some(args) {
+        args.written == written.args and not written.args.is_empty()
+      } else {
+        written.args.is_empty()
+      }
   }
 }
 
@@ -68,7 +93,12 @@ pub fn parse(source: [u8]) -> Manifest {
 
   document = json.decode_strict<Document>(source) catch e { fail invalid_json(e) }
   if document.bundles.is_empty() { fail Invalid { message: "there are no bundles" } }
-  for name, declaration in document.components { check_component(name, declaration.component()) }
+
+  // A component may be in no bundle, so its arguments are first checked without one.
+  for name, declaration in document.components {
+    check_component(name, declaration.component(name, bundle: ""))
+  }
+
   check_bundle_names(document.bundles.keys())
 
   var manifest = Manifest { components: Map(), bundles: [] }
@@ -100,7 +130,13 @@ fn Manifest.add(edit self, take bundle: Bundle, declared: Map<Text, Declaration>
       fail invalid("bundle", bundle.name, "lists {json.quote(name)} twice")
     }
 
-    @components[name] = declaration.component()
+    // One run of a script serves all of its bundles, so they have to agree on its arguments.
+    component = declaration.component(name, bundle.name)
+    if @components.get(name) is some(earlier) and earlier.args != component.args {
+      fail invalid("component", name, `uses {bundle} but is in several bundles, and only runs once`)
+    }
+
+    @components[name] = component
   }
 
   @bundles.push(bundle)
@@ -111,15 +147,22 @@ pub fn locate(written: Str, base: Str) -> Text {
   if written.starts_with("/") { written } else { "{base}/{written}" }
 }
 
-fn Declaration.component(self) -> Component {
-  match self {
-    :path(script) => Component { script }
-    :object(component) => component
+fn Declaration.component(self, name: Str, bundle: Str) -> Component {
+  Members { script, version, inputs, args } = match self {
+    :path(path) => return Component { script: path }
+    :object(members) => members
   }
+
+  if args.is_empty() { return Component { script, version, inputs } }
+  filled = arguments.fill(args, arguments.Values { component: name, version, bundle }) catch e {
+    fail invalid("component", name, e.message)
+  }
+
+  Component { script, version, inputs, args: filled }
 }
 
 fn check_component(name: Str, component: Component) {
-  Component { script, version, inputs } = component
+  Component { script, version, inputs, .. } = component
   check_name("component", name)
   if script.is_blank() or script.ends_with("/") or script.has(0) {
     fail invalid("component", name, "needs the path of a script")

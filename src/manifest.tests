@@ -34,6 +34,39 @@ test "a component may be an object, in which only the script is required" {
     == Component { script: "./a.sh", version: " 1.3\n", inputs: ["z", "/a", "z"] }
 }
 
+test "an empty list of arguments is the same as none" {
+  expect declared_as(`{"script": "a.sh", "args": []}`) == declared_as(`"a.sh"`)
+}
+
+test "the arguments are filled in, and nothing else is" {
+  members = `"script": "{component}", "version": "{bundle}", "inputs": ["{version}"]`
+  expect declared_as("\{{members}, {`"args": ["{component} {version} {bundle}", ""]`}}")
+    == Component {
+      script: `{component}`,
+      version: `{bundle}`,
+      inputs: [`{version}`],
+      args: Arguments {
+        written: [`{component} {version} {bundle}`, ""],
+        filled: [`a {bundle} x`, ""],
+      },
+    }
+}
+
+test "a component that names its bundle may be in one or none, but not in several" {
+  declared = `{"a": {"script": "s", "args": ["for {bundle}"]}, "b": "b.sh"}`
+  expect refusal(declared, each(`{"x": ["b"]}`, `{"x": ["b"], "y": ["b", "a"]}`)) == "accepted"
+  expect refusal(
+    declared,
+    each(`{"x": ["a"], "y": ["a"]}`, `{"x": ["a"], "y": ["b"], "z": ["b", "a"]}`),
+  ) == `component "a" uses {bundle} but is in several bundles, and only runs once`
+}
+
+test "a component with other arguments may be in several bundles" {
+  declared =
+    `{"{bundle}": {"script": "s", "version": "{bundle}", "args": ["{component}{version}"]}}`
+  expect refusal(declared, `{"x": ["{bundle}"], "y": ["{bundle}"]}`) == "accepted"
+}
+
 test "a mistake in a component's object is refused, even if it's in no bundle" {
   (declaration, message) = each(
     (`{"script": " "}`, `component "a" needs the path of a script`),
@@ -43,6 +76,16 @@ test "a mistake in a component's object is refused, even if it's in no bundle" {
     (`{"version": "1"}`, `"components.a.script": is needed`),
     (`{"script": "s", "version": null}`, `"components.a.version": is null`),
     (`{"script": "s", "version": 1.3}`, `"components.a.version": must be a string`),
+    (`{"script": "s", "args": "--name a"}`, `"components.a.args": must be a list`),
+    (`{"script": "s", "args": null}`, `"components.a.args": is null`),
+    (`{"script": "s", "args": ["-n", 1]}`, `"components.a.args[1]": must be a string`),
+    (`{"script": "s", "args": [null]}`, `"components.a.args[0]": is null`),
+    (`{"script": "s", "args": ["\ud800"]}`, `"components.a.args[0]": has half of a surrogate pair`),
+    (`{"script": "s", "args": ["a\u0000b"]}`, `component "a" has a NUL character in an argument`),
+    (
+      `{"script": "s", "args": ["v{version}"]}`,
+      `component "a" uses {version} in its args, but has no version`,
+    ),
     (`{"script": "s", "script": "t"}`, `"components.a.script": appears twice`),
     (
       `{"script": "s", "input": []}`,

@@ -61,26 +61,33 @@ pub fn run_all(
   limits: Limits,
   kept: Cache? = none,
 ) -> Results {
-  // No component is started twice, or with any script but its own.
-  claim before Pool.start(_, component, _) { Pool.start(_, component, _) never called }
-  claim before Pool.start(_, component, path) {
-    components.get(component) is some(declared) and path == locate(declared.script, base)
+  // No component is started twice, or with any script or arguments but its own.
+  claim before Pool.start(_, component, _, _) { Pool.start(_, component, _, _) never called }
+  claim before Pool.start(_, component, path, args) {
+    components.get(component) is some(declared)
+      and path == locate(declared.script, base)
+      and args == declared.filled_args()
   }
 
   claim never uses exec.start except [Pool.start]
 
   // This counts the scripts that were really started and seen to end, and not the pool's notes.
-  claim before Pool.start(_, _, _) { Pool.start.calls.size - Pool.finish.calls.size < limits.jobs }
+  claim before Pool.start(_, _, _, _) {
+    Pool.start.calls.size - Pool.finish.calls.size < limits.jobs
+  }
+
   claim before Pool.finish(_, component, _) {
     last Children<Text>.next(_) returned some(:exited(key, _)) and key == component
   }
 
   // Each script is put under the time limit, by its own name, before the next one starts.
   claim before Children<Text>.add(_, key, _, timeout, _) {
-    last Pool.start(_, component, _) returned _ and key == component and timeout == limits.timeout
+    last Pool.start(_, component, _, _) returned _
+      and key == component
+      and timeout == limits.timeout
   }
 
-  claim before Pool.start(_, _, _) { Pool.start.calls.size == Children<Text>.add.calls.size }
+  claim before Pool.start(_, _, _, _) { Pool.start.calls.size == Children<Text>.add.calls.size }
   claim if succeeds { Pool.start.calls.size == Children<Text>.add.calls.size }
   claim never uses Children.set_time_limit
 
@@ -114,7 +121,7 @@ pub fn run_all(
       and (declared.version is not none or declared.inputs.size > 0)
       and kept is some(given)
       and identical(folder, given)
-      and Pool.start(_, component, _) never called
+      and Pool.start(_, component, _, _) never called
   }
 
   claim if succeeds {
@@ -122,7 +129,7 @@ pub fn run_all(
       if result.is_reused(component) {
         result.ended.get(component) is some(:notice(notice))
           and was_hit(component, notice)
-          and Pool.start(_, component, _) never called
+          and Pool.start(_, component, _, _) never called
       }
     }
   }
@@ -154,7 +161,7 @@ pub fn run_all(
     }
 
     invariant every name: Text {
-      if Pool.start(_, name, _) called { pool.has(name) }
+      if Pool.start(_, name, _, _) called { pool.has(name) }
     }
 
     pool.wait_until_at_most(limits.jobs - 1)
@@ -164,7 +171,7 @@ pub fn run_all(
     if take found is some(notice) {
       reused[component] = notice
     } else {
-      started = pool.start(component, locate(declared.script, base))
+      started = pool.start(component, locate(declared.script, base), declared.filled_args())
       prove pool.fits_events()
       pool.add(component, started)
       prove pool.fits_events()
@@ -326,7 +333,7 @@ fn Pool.watch(edit self) {
 }
 
 // If open files have run short, this tries again each time that another script ends and frees some.
-fn Pool.start(edit self, component: Str, path: Str) -> exec.StartResult {
+fn Pool.start(edit self, component: Str, path: Str, args: [Text]) -> exec.StartResult {
   // Only a start that was refused for that reason is repeated. After some others, as with :busy,
   // the script may have run.
   claim before exec.start(_, _) {
@@ -342,12 +349,12 @@ fn Pool.start(edit self, component: Str, path: Str) -> exec.StartResult {
   claim @follows(old self)
   claim before Pool.keep(_, miss, notice) { (old self).leads_to(miss.name, notice) }
 
-  var started = try_to_start(path)
+  var started = try_to_start(path, args)
   while started is :failed(:too_many) and not @running.is_empty() {
     invariant @follows(old self)
 
     @wait_until_at_most(@running.size - 1)
-    started = try_to_start(path)
+    started = try_to_start(path, args)
   }
 
   logging.info("starting", [("component", "{component}"), ("script", "{path}")])
@@ -355,7 +362,7 @@ fn Pool.start(edit self, component: Str, path: Str) -> exec.StartResult {
 }
 
 // A script runs in its own folder, so that it works whichever manifest names it.
-fn try_to_start(path: Str) -> exec.StartResult {
+fn try_to_start(path: Str, args: [Text]) -> exec.StartResult {
   (folder, some(file_name)) = path.cut_last('/') else panic("a located script has a folder")
   options = exec.Start {
     output: :pipe,
@@ -364,7 +371,7 @@ fn try_to_start(path: Str) -> exec.StartResult {
     group: :tree(linger),  // A script has ended only when all that it started is gone too.
   }
 
-  exec.start(exec.any_program("./{file_name}"), options)
+  exec.start(exec.any_program("./{file_name}", args), options)
 }
 
 fn Pool.add(edit self, component: Str, take started: exec.StartResult) {
