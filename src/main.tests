@@ -839,3 +839,51 @@ test "a script that would need a run for each bundle is refused before any scrip
     expect Exec.calls.is_empty()
   })
 }
+
+// Runs with the cache, where zlib has these members beside its script, and is in just this bundle.
+fn is_reused(members: Str, bundle: Str = "app") -> Bool {
+  write_manifest("\{\"zlib\": \{\"script\": \"a.sh\", {members}}}", "\{\"{bundle}\": [\"zlib\"]}")
+  starts = Exec.calls.size
+  expect run_command(cached_command).exit_code == 0
+  Exec.calls.size == starts
+}
+
+test "arguments alone don't get a notice kept" {
+  with_cached_example(() => {
+    for _ in 0..2 { expect not is_reused(`"args": ["MIT"]`) }
+  })
+}
+
+test "each way to write the arguments has its own notice, even if they're filled in alike" {
+  with_cached_example(() => {
+    ways = [`[]`, `[""]`, `["a", "b"]`, `["b", "a"]`, `["a b"]`, `["zlib"]`, `["{component}"]`]
+    for is_again in [false, true] {
+      for args in ways {
+        expect is_reused("\"version\": \"1\", \"args\": {args}") == is_again
+      }
+    }
+
+    expect is_reused(`"version": "1"`)
+  })
+}
+
+test "a notice that was printed for one bundle is never reused for another" {
+  with_cached_example(() => {
+    members = `"version": "1", "args": ["{bundle}"]`
+    for is_again in [false, true] {
+      for bundle in ["app", "web"] {
+        Exec.register("./a.sh", prints("for {bundle}", after: 1s), [bundle])
+        expect is_reused(members, bundle) == is_again
+        expect read_file("out/{bundle}.NOTICE.txt")
+          == "COMPLETE license notices for {bundle}\n\n==== zlib ====\nfor {bundle}\n"
+      }
+    }
+  })
+}
+
+test "the bundle doesn't matter to a notice whose arguments don't name it" {
+  with_cached_example(() => {
+    members = `"version": "1", "args": ["{component}-{version}"]`
+    expect not is_reused(members, "app") and is_reused(members, "web")
+  })
+}
