@@ -1,5 +1,6 @@
 // The arguments that a component passes to its script, and how they're filled in.
 import json { Json }
+import unix
 
 // `written` is what the manifest says, and `filled` is what the script gets.
 pub data Arguments is Json { written: List<Text>, filled: List<Text> }
@@ -10,11 +11,31 @@ pub data Values { component: Str, version: Str?, bundle: Str }
 pub table Problem | message: Str {
   no_version      | `uses {version} in its args, but has no version`
   nul             | "has a NUL character in an argument"
+  one_too_long    | "has an argument that's too long to pass to a script"
+  all_too_long    | "has args that together are too long to pass to a script"
 }
 
-pub fn fill(written: [Text], values: Values) -> Arguments {
-  var filled = List<Text>()
-  for argument in written { filled.push(fill_one(argument, values)) }
+// These are Linux's limits. Besides its bytes, each argument takes up a NUL and a pointer.
+const max_argument_bytes = (128 << 10) - 1
+const bytes_beside_each = 9
+const least_room = 128 << 10
+pub const most_room = 6 << 20
+
+// How many bytes this machine has for all of a script's arguments, which is ARG_MAX.
+pub fn room() -> Int {
+  :ok(stack, _) = Process.resource_limit(:stack) else return most_room
+  (stack / 4).clamp(least_room, most_room)
+}
+
+pub fn fill(written: [Text], values: Values, room: Int = most_room) -> Arguments {
+  var filled = List<Text>(), used = 0
+  for argument in written {
+    text = fill_one(argument, values)
+    used += text.size + bytes_beside_each
+    if used > room { fail Problem.all_too_long }
+    filled.push(text)
+  }
+
   Arguments { written, filled }
 }
 
@@ -35,6 +56,9 @@ fn fill_one(written: [u8], values: Values) -> Text {
       filled.push(rest[0])
       rest = rest[1..]
     }
+
+    // This can't wait for the end, since a long version that's repeated could fill the memory.
+    if filled.size > max_argument_bytes { fail Problem.one_too_long }
   }
 
   if filled.has(0) { fail Problem.nul }

@@ -37,6 +37,25 @@ test "a NUL is refused if it would reach the script" {
   expect filled(`{component}`, odd) == "zlib"
 }
 
+test "an argument may be up to 131,071 bytes once it's filled in" {
+  long = "x".repeat(131_068)
+  expect filled(long + `{version}`).size == 131_071
+  expect filled(each(long + `{version}x`, long + `{component}`)) fails Problem.one_too_long
+}
+
+test "an argument that would grow to 100 GB is refused" {
+  version = "1".repeat(100_000)
+  expect filled(`{version}`.repeat(1_000_000), Values {
+    ..zlib,
+    version,
+  }) fails Problem.one_too_long
+}
+
+test "the arguments have to fit in the room together, and even an empty one takes some" {
+  expect fill([`{version}`, ""], zlib, room: 21).filled == ["1.3", ""]
+  expect fill([`{version}`, ""], zlib, room: 20) fails Problem.all_too_long
+}
+
 // No run of the other pieces spells a placeholder.
 table Piece | text: Str {
   component | `{component}`

@@ -8,6 +8,7 @@ import logging
 import settings
 import sockets
 import system
+import ./arguments
 import ./bundles { Outcomes }
 import ./cache { Cache, Miss }
 import ./log_buffer { LogBuffer }
@@ -24,7 +25,7 @@ claim before io.save(_, _, _) { runner.run_all returned _ }
 claim never uses files except [files.read, io.make_folders, io.lock, io.save, exec.start, Miss.keep]
 
 // The manifest is the one that was named, and its scripts run under the limits that were typed.
-claim before manifest.parse(source) {
+claim before manifest.parse(source, _) {
   last cli.read<Options>(_, _, _, _, _) returned options
     and last io.read(path, _) returned contents
     and path == options.manifest.path()
@@ -33,7 +34,7 @@ claim before manifest.parse(source) {
 
 claim before runner.run_all(components, _, limits, _) {
   last cli.read<Options>(_, _, _, _, _) returned options
-    and last manifest.parse(_) returned plan
+    and last manifest.parse(_, _) returned plan
     and identical(components, plan.components)
     and limits.jobs == options.jobs
     and limits.timeout == options.timeout
@@ -55,7 +56,7 @@ claim never uses Miss.keep except [runner.run_all]
 // Whatever is saved or printed is the text for that manifest, and for what came of its scripts.
 claim before io.save(path, text, _) {
   last cli.read<Options>(_, _, _, _, _) returned options
-    and last manifest.parse(_) returned plan
+    and last manifest.parse(_, _) returned plan
     and last runner.run_all(_, _, _, _) returned results
     and any bundle in plan.bundles {
       is_file_of(bundle, results.ended, options.out.path(), path, text)
@@ -64,7 +65,7 @@ claim before io.save(path, text, _) {
 
 claim before io.write_stdout(text) {
   last cli.read<Options>(_, _, _, _, _) returned options
-    and last manifest.parse(_) returned plan
+    and last manifest.parse(_, _) returned plan
     and last runner.run_all(_, _, _, _) returned results
     and last write_files(_, _, _) returned write_errors
     and text == summary.summary_text(plan, results.ended, write_errors, results.reused)
@@ -147,7 +148,7 @@ fn main() -> u8 {
 fn run(options: Options) -> u8 {
   // A build that goes by the exit code never ships a bundle that lacks a notice or a new file.
   claim if succeeds and result == 0 {
-    last manifest.parse(_) returned plan
+    last manifest.parse(_, _) returned plan
       and last runner.run_all(_, _, _, _) returned results
       and every bundle in plan.bundles {
         bundles.has_every_notice(bundle, results.ended)
@@ -155,7 +156,7 @@ fn run(options: Options) -> u8 {
       }
   }
 
-  plan = manifest.parse(io.read(options.manifest.path()))
+  plan = manifest.parse(io.read(options.manifest.path()), arguments.room())
   out = options.out.path()
   io.make_folders(out)
 

@@ -84,7 +84,8 @@ spec fn Declaration.says(self, component: Component) -> Bool {
   }
 }
 
-pub fn parse(source: [u8]) -> Manifest {
+// `room` is how many bytes a script's arguments may take up.
+pub fn parse(source: [u8], room: Int = arguments.most_room) -> Manifest {
   claim if succeeds {
     any document: Document {
       json.means_strictly(json.unmarked(source), document) and result.matches(document)
@@ -96,7 +97,7 @@ pub fn parse(source: [u8]) -> Manifest {
 
   // A component may be in no bundle, so its arguments are first checked without one.
   for name, declaration in document.components {
-    check_component(name, declaration.component(name, bundle: ""))
+    check_component(name, declaration.component(name, bundle: "", room: room))
   }
 
   check_bundle_names(document.bundles.keys())
@@ -110,13 +111,13 @@ pub fn parse(source: [u8]) -> Manifest {
         and bundle.components == document.bundles.entry_list()[index].value
     }
 
-    manifest.add(Bundle { name, components }, document.components)
+    manifest.add(Bundle { name, components }, document.components, room)
   }
 
   manifest
 }
 
-fn Manifest.add(edit self, take bundle: Bundle, declared: Map<Text, Declaration>) {
+fn Manifest.add(edit self, take bundle: Bundle, declared: Map<Text, Declaration>, room: Int) {
   claim if succeeds { @bundles == old @bundles + [old bundle] }
   claim if succeeds and (old self).runs_only(declared) { @runs_only(declared) }
 
@@ -131,7 +132,7 @@ fn Manifest.add(edit self, take bundle: Bundle, declared: Map<Text, Declaration>
     }
 
     // One run of a script serves all of its bundles, so they have to agree on its arguments.
-    component = declaration.component(name, bundle.name)
+    component = declaration.component(name, bundle.name, room)
     if @components.get(name) is some(earlier) and earlier.args != component.args {
       fail invalid("component", name, `uses {bundle} but is in several bundles, and only runs once`)
     }
@@ -147,17 +148,15 @@ pub fn locate(written: Str, base: Str) -> Text {
   if written.starts_with("/") { written } else { "{base}/{written}" }
 }
 
-fn Declaration.component(self, name: Str, bundle: Str) -> Component {
+fn Declaration.component(self, name: Str, bundle: Str, room: Int) -> Component {
   Members { script, version, inputs, args } = match self {
     :path(path) => return Component { script: path }
     :object(members) => members
   }
 
   if args.is_empty() { return Component { script, version, inputs } }
-  filled = arguments.fill(args, arguments.Values { component: name, version, bundle }) catch e {
-    fail invalid("component", name, e.message)
-  }
-
+  values = arguments.Values { component: name, version, bundle }
+  filled = arguments.fill(args, values, room) catch e { fail invalid("component", name, e.message) }
   Component { script, version, inputs, args: filled }
 }
 
