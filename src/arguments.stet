@@ -27,7 +27,36 @@ pub fn room() -> Int {
   (stack / 4).clamp(least_room, most_room)
 }
 
+// What an argument becomes, byte for byte. It's written apart from `fill_one`, so that a slip can't
+// change both.
+spec fn filled_text(written: [u8], values: Values) -> [u8] {
+  if written.is_empty() { return [] }
+  if written.starts_with(`{component}`) {
+    values.component.bytes + filled_text(written[`{component}`.size..], values)
+  } else if written.starts_with(`{bundle}`) {
+    values.bundle.bytes + filled_text(written[`{bundle}`.size..], values)
+  } else if written.starts_with(`{version}`) and values.version is some(version) {
+    version.bytes + filled_text(written[`{version}`.size..], values)
+  } else {
+    [written[0]] + filled_text(written[1..], values)
+  }
+}
+
+pub spec fn Arguments.is_filled_with(self, values: Values) -> Bool {
+  @filled.size == @written.size
+    and every index, argument in @filled { argument.bytes == filled_text(@written[index], values) }
+}
+
 pub fn fill(written: [Text], values: Values, room: Int = most_room) -> Arguments {
+  claim if succeeds { result.written == written and result.is_filled_with(values) }
+
+  // No argument is cut short at a NUL, and one without braces is never touched.
+  claim if succeeds {
+    every index, argument in result.filled {
+      not argument.has(0) and (written[index].has('{') or argument == written[index])
+    }
+  }
+
   var filled = List<Text>(), used = 0
   for argument in written {
     text = fill_one(argument, values)
@@ -41,8 +70,17 @@ pub fn fill(written: [Text], values: Values, room: Int = most_room) -> Arguments
 
 // This makes one pass, so that what's been filled in isn't searched again.
 fn fill_one(written: [u8], values: Values) -> Text {
+  claim if succeeds {
+    result.bytes == filled_text(written, values) and not result.has(0)
+  }
+
+  claim if succeeds and not written.has('{') { result.bytes == written }
+
   var filled = List<u8>(), rest = written
   while not rest.is_empty() {
+    invariant filled + filled_text(rest, values) == filled_text(written, values)
+    invariant written.has('{') or filled + rest == written
+
     if rest.strip_prefix(`{component}`) is some(after) {
       filled.extend(values.component)
       rest = after

@@ -46,6 +46,11 @@ pub type Manifest {
   // An empty bundle would be called complete with no notice in it.
   claim every bundle in @bundles { not bundle.components.is_empty() }
 
+  // The one run of a script has the right arguments for every bundle that gets its notice.
+  claim every bundle in @bundles {
+    every name in bundle.components { @components[name].is_filled_for(name, bundle.name) }
+  }
+
 pub data Invalid { message: Text }
 
 // Whether the manifest has the document's bundles, with their components in the declared order, and
@@ -64,6 +69,12 @@ spec fn Manifest.runs_only(self, declared: Map<Text, Declaration>) -> Bool {
     declared.get(name) is some(declaration)
       and declaration.says(component)
       and any bundle in @bundles { bundle.components.has(name) }
+  }
+}
+
+spec fn Component.is_filled_for(self, name: Str, bundle: Str) -> Bool {
+  if @args is some(args) {
+    args.is_filled_with(arguments.Values { component: name, version: @version, bundle })
   }
 }
 
@@ -124,7 +135,13 @@ fn Manifest.add(edit self, take bundle: Bundle, declared: Map<Text, Declaration>
   if bundle.components.is_empty() { fail invalid("bundle", bundle.name, "has no components") }
 
   var seen = Set<Text>()
-  for name in bundle.components {
+  for index, name in bundle.components {
+    invariant every done in bundle.components[..index] {
+      @components.get(done) is some(added) and added.is_filled_for(done, bundle.name)
+    }
+
+    invariant every known, earlier in old @components { @components.get(known) == earlier }
+
     declaration = declared.get(name)
       else fail invalid("bundle", bundle.name, "lists {json.quote(name)}, which isn't declared")
     if not seen.add(name) {
@@ -133,7 +150,7 @@ fn Manifest.add(edit self, take bundle: Bundle, declared: Map<Text, Declaration>
 
     // One run of a script serves all of its bundles, so they have to agree on its arguments.
     component = declaration.component(name, bundle.name, room)
-    if @components.get(name) is some(earlier) and earlier.args != component.args {
+    if @components.get(name) is some(earlier) and earlier != component {
       fail invalid("component", name, `uses {bundle} but is in several bundles, and only runs once`)
     }
 
@@ -149,6 +166,8 @@ pub fn locate(written: Str, base: Str) -> Text {
 }
 
 fn Declaration.component(self, name: Str, bundle: Str, room: Int) -> Component {
+  claim if succeeds { @says(result) and result.is_filled_for(name, bundle) }
+
   Members { script, version, inputs, args } = match self {
     :path(path) => return Component { script: path }
     :object(members) => members

@@ -66,7 +66,7 @@ pub fn run_all(
   claim before Pool.start(_, component, path, args) {
     components.get(component) is some(declared)
       and path == locate(declared.script, base)
-      and args == declared.filled_args()
+      and if declared.args is some(own) { args == own.filled } else { args.is_empty() }
   }
 
   claim never uses exec.start except [Pool.start]
@@ -338,6 +338,13 @@ fn Pool.start(edit self, component: Str, path: Str, args: [Text]) -> exec.StartR
   // the script may have run.
   claim before exec.start(_, _) {
     every exec.start(_, _) returned earlier { earlier is :failed(:too_many) }
+  }
+
+  // The process gets these arguments after its own name, and no others. A command that has no words
+  // was rejected, and never starts.
+  claim before exec.start(command, _) {
+    words = command.words()
+    words.is_empty() or words[1..] == args
   }
 
   claim if succeeds {
