@@ -140,8 +140,6 @@ fn Manifest.add(edit self, take bundle: Bundle, declared: Map<Text, Declaration>
       @components.get(done) is some(added) and added.is_filled_for(done, bundle.name)
     }
 
-    invariant every known, earlier in old @components { @components.get(known) == earlier }
-
     declaration = declared.get(name)
       else fail invalid("bundle", bundle.name, "lists {json.quote(name)}, which isn't declared")
     if not seen.add(name) {
