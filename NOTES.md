@@ -72,7 +72,6 @@
   start from the link's folder.
 - A second run is refused while another is using the same output folder.
 - The order of a component's inputs is part of how it's declared. `"inputs": []` is the same as none.
-- `args` count as they're written too, so changing `{component}` to the name itself runs the script again.
 - A component's script and inputs are read when its turn to start comes, and again once its script has
   ended. So it sees what an earlier script did to them. No script is started during that reading, or
   while the cache is being read or written.

@@ -30,7 +30,7 @@ folder were refused, and 3 if a file or the summary couldn't be written.
     {
       "components": {
         "parser": {"script": "parser/notice.sh", "inputs": ["parser/LICENSE"]},
-        "icons": {"script": "icons/notice.sh", "version": "2.0"},
+        "icons": {"script": "icons/notice.sh", "version": "2.0", "args": ["{version}", "{bundle}"]},
         "crypto": "crypto/notice.sh"
       },
       "bundles": {
@@ -41,10 +41,10 @@ folder were refused, and 3 if a file or the summary couldn't be written.
 
 A component is the path of its script, or an object in which only `script` is required. `version` is
 any text, and `inputs` are the files that the notice depends on, located as scripts are. Those two are
-for `--cache`.
+for `--cache`. `args` are the script's arguments.
 
 A script is any executable file, named by a path that's absolute or starts from the manifest's folder.
-It runs in its own folder, with your environment, no arguments and no input, and prints its notice on
+It runs in its own folder, with your environment, its `args` and no input, and prints its notice on
 standard output. It has all your rights, so use only a manifest that you trust.
 
 A script that leaves a daemon running fails, even if it exits with 0, and the daemon is killed. So a
@@ -54,6 +54,37 @@ A suspended run, as after Ctrl-Z, doesn't watch its scripts, which carry on. One
 time limit but ends cleanly meanwhile is accepted, and a healthy one that's waiting to print can be
 called hung.
 
+## Passing arguments
+
+    "zlib": {
+      "script": "tools/extract",
+      "version": "1.3",
+      "args": ["--name", "{component}-{version}", "--product", "{bundle}"]
+    }
+
+If zlib is in the bundle desktop, that runs `extract --name zlib-1.3 --product desktop` in tools/. Each
+text is one argument, even if it's empty or holds spaces, quotes or `*`, and no shell reads it.
+`"args": []` is the same as none.
+
+| Anywhere in an argument | Becomes |
+|-|-|
+| `{component}` | The component's name |
+| `{version}` | Its version |
+| `{bundle}` | The name of the bundle that it's in |
+
+All other text, braces included, is passed as written. What's been filled in isn't searched again, and
+nothing is filled in outside `args`.
+
+The manifest is refused, before any script starts, if a component's `args`:
+
+- aren't a list of texts;
+- use `{version}` when it has none;
+- hold a NUL character, or are too long for the system to pass (see NOTES.md);
+- use `{bundle}` when it's in more than one bundle.
+
+**A script runs only once, so it can only be told one bundle.** If a component ships in several, and its
+notice has to name each, declare it once for each bundle, as `zlib-desktop` and `zlib-server`.
+
 ## Reusing notices
 
     tmp/main example/bundles.json --out tmp/notices --timeout 30s --cache tmp/kept
@@ -62,21 +93,23 @@ The second time, that only runs crypto's script, and the summary ends with:
 
     Reused notices: 2 of 3
 
-A component with a version or inputs has its accepted notice kept. One with neither is always run. The
-notice is reused, and the script isn't started, if all of these are as they were when it was printed:
+A component with a version or inputs has its accepted notice kept. One with neither is always run, even
+if it has `args`. The notice is reused, and the script isn't started, if all of these are as they were
+when it was printed:
 
 - the component's name;
-- all that the manifest says of it, with its paths as they're written;
+- all that the manifest says of it, with its paths and `args` as they're written;
+- its bundle's name, if its `args` use `{bundle}`;
 - the bytes of its script and of each input, following links.
 
 **A change to anything else goes unnoticed until you change the version.** That includes the
-environment, a file that isn't listed, a tool that the script runs and the script's permissions. So
-does a change to an input that's made and undone while the script runs.
+environment, a file that isn't in `inputs` (even if `args` name it), a tool that the script runs and the
+script's permissions. So does a change to an input that's made and undone while the script runs.
 
-File times, the bundles and the checkout's location don't matter. Notices of earlier states stay, so
-going back to an older release reuses them. Nothing is pruned, and you can delete the folder between
-runs. Runs with different output folders can share it at the same time. Anyone who can write to it can
-put a notice there, so share it only with people that you trust.
+File times and the checkout's location don't matter, and nor do the bundles, apart from `{bundle}`.
+Notices of earlier states stay, so going back to an older release reuses them. Nothing is pruned, and
+you can delete the folder between runs. Runs with different output folders can share it at the same
+time. Anyone who can write to it can put a notice there, so share it only with people that you trust.
 
 - A failure is never kept, and an older notice never stands in for a script that fails.
 - A notice isn't kept if the script or an input can't be read, is no regular file or differs after the
@@ -112,6 +145,9 @@ These hold for any manifest, and for scripts that do anything. Each says where i
 - **Once.** A run starts at most one process for each component. A start is only tried again if it was
   refused for lack of open files. Turning the manifest's path into a program and a working folder is
   only tested.
+- **Arguments.** A script is started with its own component's `args`, in order, and no others. They're
+  filled in as above, and are right for every bundle that the component is in. None holds a NUL. That
+  `{version}` with no version is refused, and the limits on length, are only tested.
 - **`--jobs`.** A script is started only while fewer than `--jobs` have been started and not yet seen
   to end. That all of those slots get used is only tested.
 - **Waiting for room.** A start that's refused for lack of open files only becomes the script's outcome
@@ -132,9 +168,9 @@ These hold for any manifest, and for scripts that do anything. Each says where i
 - **Reusing.** A notice is only reused with `--cache`, for a component with a version or inputs, and its
   script is then never started. It's within `--max-output`, and comes whole from an entry whose checksum
   covers both the notice and the component's present key. A key is the SHA-256 of the name, all that the
-  manifest says of the component, and the SHA-256 of its script and of each input, if those don't
-  change while they're being read. That a notice which could be reused is reused, and turning a
-  manifest's path into a file, are only tested.
+  manifest says of the component, its filled-in arguments, and the SHA-256 of its script and of each
+  input, if those don't change while they're being read. That a notice which could be reused is reused,
+  even one from before there were `args`, and turning a manifest's path into a file, are only tested.
 - **Files.** No bundle's file is saved until every script that ran has been seen to end. What's saved
   is a title and then one section for each component, in the manifest's order, with its whole notice or
   else MISSING and its failure. The first word is COMPLETE exactly when every component has a notice.

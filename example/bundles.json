@@ -1,7 +1,7 @@
 {
   "components": {
     "parser": {"script": "parser/notice.sh", "inputs": ["parser/LICENSE"]},
-    "icons": {"script": "icons/notice.sh", "version": "2.0"},
+    "icons": {"script": "icons/notice.sh", "version": "2.0", "args": ["{version}", "{bundle}"]},
     "crypto": "crypto/notice.sh"
   },
   "bundles": {

@@ -1,2 +1,2 @@
 #!/bin/sh
-echo "Icons by the Design Team, under CC BY 4.0."
+echo "Icons $1 by the Design Team, used in $2 under CC BY 4.0."
