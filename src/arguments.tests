@@ -71,12 +71,19 @@ fn spelled(pieces: [Piece]) -> Text { pieces.map(piece => piece.text).join("") }
 
 test "filling matches a model that never searches" (pieces: List<Piece>, names: [List<Piece>; 3]) {
   (component, version, bundle) = (spelled(names[0]), spelled(names[1]), spelled(names[2]))
-  expected = pieces.map(piece => match piece {
-    :component => copy component
-    :version => copy version
-    :bundle => copy bundle
-    else => copy piece.text
-  })
+  expected = pieces
+    .map(piece => match piece {
+      :component => copy component
+      :version => copy version
+      :bundle => copy bundle
+      else => copy piece.text
+    })
+    .join("")
 
-  expect filled(spelled(pieces), Values { component, version, bundle }) == expected.join("")
+  values = Values { component, version, bundle }
+  if expected.size > 131_071 {
+    expect filled(spelled(pieces), values) fails Problem.one_too_long
+  } else {
+    expect filled(spelled(pieces), values) == expected
+  }
 }
