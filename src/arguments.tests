@@ -69,7 +69,7 @@ table Piece | text: Str {
 
 fn spelled(pieces: [Piece]) -> Text { pieces.map(piece => piece.text).join("") }
 
-test "filling matches a model that never searches" (pieces: List<Piece>, names: [List<Piece>; 3]) {
+fn compare_with_model(pieces: [Piece], names: [List<Piece>; 3]) {
   (component, version, bundle) = (spelled(names[0]), spelled(names[1]), spelled(names[2]))
   expected = pieces
     .map(piece => match piece {
@@ -86,4 +86,13 @@ test "filling matches a model that never searches" (pieces: List<Piece>, names: 
   } else {
     expect filled(spelled(pieces), values) == expected
   }
+}
+
+test "filling matches a model that never searches" (pieces: List<Piece>, names: [List<Piece>; 3]) {
+  compare_with_model(pieces, names)
+}
+
+test "the model agrees on each side of the limit, which generated inputs seldom reach" {
+  version = List.filled(331, Piece.component)
+  compare_with_model(List.filled(each(35, 36), Piece.version), [[], version, []])
 }
