@@ -137,57 +137,58 @@ line, `reused`, in their place. A bundle's file doesn't show whether a notice wa
 
 ## What's proved
 
-These hold for any manifest, and for scripts that do anything. Each says where its proof stops.
+These hold for any manifest, whatever its scripts print and however they end. Each says where its proof
+stops, and the limits that they share come after the list.
 
 - **The manifest.** If it's accepted, the run's bundles are those in the file that you named, with
   their components in the order written and declared as written, and none is empty. Only components
   that are in a bundle are run. Which manifests are accepted is only tested.
-- **Once.** A run starts at most one process for each component. A start is only tried again if it was
-  refused for lack of open files. Turning the manifest's path into a program and a working folder is
+- **Once.** A run starts each component's script at most once. A start is only tried again if it was
+  refused for lack of open files.
+- **Arguments.** A script is handed its own component's `args`, in order, and no others. They're filled
+  in as above, and are right for every bundle that the component is in. None holds a NUL. That they
+  reach the script unchanged is only tested, and the private-use characters U+10FE80 to U+10FEFF don't
+  (see REVIEWS.md). Refusing `{version}` with no version, and the limits on length, are only tested.
+- **`--jobs`.** No more scripts run at once than `--jobs` allows. That it runs that many when it can is
   only tested.
-- **Arguments.** A script is started with its own component's `args`, in order, and no others. They're
-  filled in as above, and are right for every bundle that the component is in. None holds a NUL. That
-  `{version}` with no version is refused, and the limits on length, are only tested.
-- **`--jobs`.** A script is started only while fewer than `--jobs` have been started and not yet seen
-  to end. That all of those slots get used is only tested.
-- **Waiting for room.** A start that's refused for lack of open files only becomes the script's outcome
-  if every script before it has been seen to end. That it's tried again as soon as one ends, and keeps
-  its place in the order, is only tested.
-- **`--timeout`.** Each script is handed to Stet's `children` library with the time limit that you
-  typed, which is never changed. That it's then stopped on time is only tested.
-- **`--max-output`.** No more than that is kept of what a running script has printed. Its default, and
+- **Waiting for room.** A script only fails for lack of open files if no other is still running. That
+  it's tried again as soon as one ends, and keeps its place in the order, is only tested.
+- **`--timeout`.** Each script is given the time limit that you typed, which is never changed. That it's
+  stopped at that limit, and no sooner, is only tested.
+- **`--max-output`.** No more than that is held of what a running script has printed. Its default, and
   that a script which prints more is stopped, are only tested.
 - **Notices.** Unless it's reused, a component has a notice only if its own script exited with 0 and
   all of its output was read. The notice is exactly that output, and if it's UTF-8, it isn't only
-  whitespace. A script that ended that way can only be failed for printing nothing or too much. That it
-  really did is only tested, and so is spotting blank output in UTF-16.
-- **Keeping.** All that's handed to the cache is a notice that was accepted in this run, for the
-  component whose script printed it. It's only written if the script and inputs, read again, give the
-  same key as before the script started. That accepted notices do get kept, even after a signal, is
-  only tested.
+  whitespace. A script that ends that cleanly can only be failed for printing nothing or too much. That
+  those two verdicts are right is only tested, and so is spotting blank output in UTF-16.
+- **Keeping.** Only a notice that was accepted in this run is kept, and only for the component whose
+  script printed it. It isn't kept unless the script and its inputs, read again, are as they were before
+  it started. That accepted notices do get kept, even after a signal, is only tested.
 - **Reusing.** A notice is only reused with `--cache`, for a component with a version or inputs, and its
-  script is then never started. It's within `--max-output`, and comes whole from an entry whose checksum
-  covers both the notice and the component's present key. A key is the SHA-256 of the name, all that the
-  manifest says of the component, its filled-in arguments, and the SHA-256 of its script and of each
-  input, if those don't change while they're being read. That a notice which could be reused is reused,
-  even one from before there were `args`, and turning a manifest's path into a file, are only tested.
-- **Files.** No bundle's file is saved until every script that ran has been seen to end. What's saved
-  is a title and then one section for each component, in the manifest's order, with its whole notice or
-  else MISSING and its failure. The first word is COMPLETE exactly when every component has a notice.
-  How the file's name is spelled, and that no two bundles share one, are only tested.
-- **The summary.** It calls a bundle complete exactly when every component has a notice and no error
-  was recorded for its file, and then that file was saved. Its counts, its missing components and its
-  failed extractors are exactly those of the run, and so is its count of reused notices. That a summary
-  is printed at all is only tested.
+  script is then never started. It's whole, and within `--max-output`. It was kept under the same name,
+  the same declaration and the same filled-in arguments, with the same bytes in the script and in each
+  input. That every notice which could be reused is, even one from before there were `args`, is only
+  tested.
+- **Files.** No bundle's file is saved until every script that ran has ended. What's saved is a title
+  and then one section for each component, in the bundle's order, with its whole notice or else MISSING
+  and its failure. The first word is COMPLETE exactly when every component has a notice.
+- **The summary.** It calls a bundle complete only if every component has a notice and its file was
+  saved. It calls every such bundle complete, unless it reports an error for that file. Its counts, its
+  missing components and its failed extractors are exactly those of the run. That a summary is printed
+  at all is only tested.
 - **The exit code.** A run exits with 0 only if every bundle is complete and its file was saved. The
   other codes, and that a good run does exit with 0, are only tested.
-- **The log.** When standard error takes only some of the lines that are waiting, or part of one, exactly
-  the rest is kept for later. Queuing each line, and writing what's left at the end, are only tested.
+- **The log.** When standard error has room for only part of the log, exactly the rest is kept for
+  later. That each line joins the log, and that the rest is written at the end, are only tested.
 
-The proofs start from the options as Stet's `cli` library parsed them, and take the word of `children`
-for what each process printed and how it ended, and of `exec` that a script which it refused for lack of
-open files didn't run. That a reused notice is one that an earlier run accepted also rests on SHA-256
-having no collisions, and on nobody forging an entry.
+The limits that they share:
+
+- **Paths are only tested.** That covers finding the script or input that the manifest names, a script's
+  working folder, the name and folder of a bundle's file, and that no two bundles share a file.
+- **Stet's libraries are trusted** to parse the options, to start a script, and to say truly whether it
+  started, what it printed and how it ended.
+- **The cache's rules assume** that no file changes while it's being read, that nobody forges an entry,
+  and that SHA-256 has no collisions.
 
 ## What's only tested
 
@@ -197,4 +198,5 @@ cache, and that large inputs or a slow cache don't hold up the running scripts. 
 simulated machine, against a model and with injected faults, and the scripts in test/ run the built
 program on real processes.
 
-That `children` only reports on a script that's running is checked at run time, by a panic.
+That Stet's `children` library only reports on a script that's running is checked at run time,
+by a panic.
