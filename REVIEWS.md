@@ -68,3 +68,67 @@ README.md or NOTES.md names each of these, and I saw each happen.
   a cache with few open files, and a healthy script beside an input of 3 GB.
 - One and two Ctrl-Cs while inputs were being read, SIGTERM, SIGKILL, an ignored SIGHUP, two runs on
   one output folder, and a log or a summary that was closed, full or not being read.
+
+## 2027-01-07, a second review, at 21b33db
+
+Two more bugs, both of which give a wrong verdict on the time limit. The program hasn't changed since
+the review above, so its bugs and gaps still stand, and aren't repeated here.
+
+### Bugs, worst first
+
+1. **Under a high `--jobs`, a healthy script with a long notice is called hung.**
+   - Input: `yes "Some license text" | head -c 30M > credits`, and one bundle of 601 components. The
+     first one's script is `cat credits`. The other 600 share a script that computes for 0.15 s:
+     `i=0; while [ $i -lt 60000 ]; do i=$((i+1)); done; echo ok`. Run it on 4 cores with
+     `--timeout 10s --jobs 64`, and no cache.
+   - Right: the bundle is complete. The `cat` takes 0.08 s alone, and prints under half of
+     `--max-output`. The load doesn't explain it: a plain pool of 64 in Python ran the same scripts, and
+     had all of that output in 1.3 s.
+   - Seen: `hung, and was stopped at the time limit`, INCOMPLETE and exit code 1, in three runs of three,
+     and again with the `cat` as the 101st component. No other script took 2 s. With `--jobs 4` it
+     passes in 0.07 s.
+   - It grows with the notice and with `--jobs`. At `--jobs 64`, 10 MB took 3.9 s beside 120 such
+     scripts, and 60 MB beside 1,000 was called hung under `--timeout 30s`.
+2. **While one script is slow to open, `--timeout` goes wrong for the others, in both directions.** A
+   user would meet this with a script on a network disk that stalls.
+   - Input: three bundles of one component each, in this order: `healthy` is `sleep 0.2; seq 100000`,
+     `over` is `sleep 4; echo late`, and `slow` is `echo ok`. Run it with `--timeout 1s` and no cache,
+     just after starting this, which makes any opening of the file `slow` wait for up to 6 s:
+
+         python3 -c 'import fcntl as f, signal as s, time; s.signal(s.SIGIO, s.SIG_IGN)
+         h = open("slow"); f.fcntl(h, f.F_SETLEASE, f.F_WRLCK); time.sleep(6)' &
+
+   - Right: `healthy` is complete and `over` is stopped after 1 s, as they are without the stall. A
+     timed-out script makes its bundle incomplete (SPEC.md), and rule 6 of NOTES.md only excuses a
+     suspended run.
+   - Seen: the opposite. `healthy` is called hung. `over` runs for all 4 s, and its bundle is called
+     complete, with no warning. The run takes 6 s, and nothing is said against `slow`.
+
+### Known gaps that could hurt, for the owner to decide
+
+README.md or NOTES.md names each of these, and I saw each happen.
+
+- **Two projects that share a cache can get each other's notices.** Each had
+  `"core": {"script": "core/notice.sh", "version": "1.0"}`, with `cat LICENSE` as the script. The first
+  one's LICENSE said MIT, and the second's GPL. The second shipped MIT as COMPLETE, and exited with 0.
+  No file had changed, so README.md's advice to change the version doesn't prompt anyone here.
+- **Output with nothing to read in it can count as a notice.** Each of these made a bundle COMPLETE: an
+  empty UTF-16 file followed by `echo` (FF FE 0A), a blank line in UTF-32 or in UTF-16 with no mark, a
+  lone color reset (`ESC[0m`), and a lone NUL.
+- **A notice in UTF-16 gives a COMPLETE file in two encodings,** with no warning. Its text has a NUL
+  after each letter, so `grep MIT` doesn't find it.
+
+### What else I tried, and found right
+
+- A run that inherits blocked signals, an ignored SIGCHLD, odd variables, or low limits on the stack or
+  the size of files. With too few open files to start any script, it never exited with 0.
+- A real terminal: Ctrl-C, Ctrl-\\, Ctrl-S and hanging up. A log on a socket or a terminal that isn't
+  read, or in the same file as the summary. Control characters and bad UTF-8 in a script's errors.
+- SIGTERM to the run and all of its scripts together, and at 79 random moments while 400 files were being
+  written, after which the summary always matched the files. Stopping 1,500 scripts that ignore SIGTERM,
+  and helpers under `timeout`, `setsid` or `set -m`, which all got SIGTERM and time to clean up.
+- Odd spellings of `--out` and `--cache` (`/.` still fails as above), one folder for both, and both
+  removed or replaced during a run. A script that's replaced while it runs, and cached inputs that are
+  reached by a link and `..`.
+- Manifests that are cut short, doubled or in UTF-16, 21 odd declarations, and the edges of each option.
+- A notice of 2.3 GB that was kept and reused, 50,000 inputs, 40,000 bundles, and 8,000 cached components.
