@@ -146,3 +146,42 @@ test "a cancel is noticed while scripts are still being started" {
   ) fails Interrupted {}
   expect Exec.calls.size <= 4 and Exec.signals.has(:term)
 }
+
+// Starting each of these programs takes this long, as on a busy machine or a slow disk.
+type SlowExec { delays: Map<Text, Duration> }
+
+SlowExec is Exec {
+  fn spawn(self, run: exec.Command, options: exec.Start) -> Exec.spawn {
+    if @delays.get(run.words()[0]) is some(delay) { _ = tasks.sleep(delay) }
+    match exec.start(run, options) {
+      :started(child) => :started(child)
+      :not_runnable => :not_runnable
+      :failed(reason) => :failed(reason)
+    }
+  }
+
+  fn find(self, _run: exec.Command, _options: exec.Start) -> Exec.find { panic("unused") }
+  fn replace(self, _run: exec.Command, _options: exec.Start) -> Exec.replace { panic("unused") }
+
+  forward report_invalid, stream, wait, wait_without_reaping, defer_reaping, killed_leftovers
+  forward wait_for_any, has_ended, resource_usage, signal, attach_to_task, pid, standard_stream
+  forward inherited, open_stream, adopt_orphans, adopted, unreaped, take_adopted, signal_adopted
+  forward reap, modes, set_modes, resize, window_size, control_line, line_status, foreground
+  forward set_foreground, reclaim_foreground, pipe, open_terminal, terminal_name, from_file
+  forward from_file_at_end, sandbox_replacement
+}
+
+test "a long notice is read as fast as it's printed, however slowly the others start" {
+  sim.set_max_delay(0ms)
+  long = "x".repeat(2_000_000)
+  Exec.register("./long", Script { steps: [:stdout(long)] })
+  var names: List<Text> = ["long"], delays = Map<Text, Duration>()
+  for index in 0..20 {
+    names.push("other{index}")
+    delays["./other{index}"] = 1s
+    Exec.register("./other{index}", prints_after(0s))
+  }
+
+  ended = with Exec = SlowExec { delays } { run_named(names, jobs: 99, timeout: 5s) }
+  expect ended["long"] is :notice(notice) and notice.size == long.size
+}
