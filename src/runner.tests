@@ -185,3 +185,28 @@ test "a long notice is read as fast as it's printed, however slowly the others s
   ended = with Exec = SlowExec { delays } { run_named(names, jobs: 99, timeout: 5s) }
   expect ended["long"] is :notice(notice) and notice.size == long.size
 }
+
+type Seconds = Int where 0 <= it <= 9
+type FewJobs = Int where 1 <= it <= 5
+
+// How long a script takes to start, and then to get to its printing.
+data Timing { start: Seconds, run: Seconds, is_long: Bool }
+type Timings = List<Timing> where it.size <= 6
+
+test "a script's verdict is its own, however long any script takes to start" (
+  timings: Timings,
+  jobs: FewJobs,
+) {
+  sim.set_max_delay(0ms)
+  names = List.filled_by(timings.size, index => "s{index}")
+  var delays = Map<Text, Duration>(), expected: Outcomes = Map()
+  for index, timing in timings {
+    (name, notice) = (names[index], "x".repeat(if timing.is_long { 300_000 } else { 1 }))
+    delays["./{name}"] = 1s * timing.start
+    Exec.register("./{name}", Script { steps: [:sleep(1s * timing.run), :stdout(notice)] })
+    expected[name] = if timing.run <= 4 { :notice(notice.bytes) } else { :failed(:timed_out) }
+  }
+
+  ended = with Exec = SlowExec { delays } { run_named(names, jobs, timeout: 4500ms) }
+  for name in names { expect ended[name] == expected[name] }
+}
