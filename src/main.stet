@@ -193,7 +193,7 @@ fn run(options: Options) -> u8 {
 
 // Time limits are only enforced, and output is only read, while this program is free to run. So
 // nothing here may use a call that stops the whole program, as a print to a full pipe does, or a
-// call on files outside `cores.without_blocking`.
+// start or a call on files outside `cores.without_blocking`.
 fn run_scripts(
   components: Map<Text, Component>,
   base: Str,

@@ -177,8 +177,7 @@ pub fn run_all(
       prove pool.fits_events()
     }
 
-    // Output is only read, and time limits are only enforced, in a wait. With many jobs, a round of
-    // starts can take longer than the time limit.
+    // A script may have ended meanwhile, and its notice is kept before the next one starts.
     pool.wait(at_most: 0s)
   }
 
@@ -312,8 +311,8 @@ fn log_not_kept(component: Str, reason: Str) {
   logging.warn("not kept", [("component", "{component}"), ("problem", "{reason}")])
 }
 
-// Does some work on files, however slow, while the running scripts are still read and timed.
-// Returns none if it was interrupted.
+// Works on files or starts a script, however slow that is, while the running scripts are still read
+// and timed. Returns none if it was interrupted.
 fn Pool.watch_during<R: Owned>(edit self, work: concurrent fn() -> R) -> R? {
   (_, done) = tasks.race(() => @watch(), () => some(cores.without_blocking(work)) catch _ { none })
   done
@@ -356,16 +355,19 @@ fn Pool.start(edit self, component: Str, path: Str, args: [Text]) -> exec.StartR
   claim @follows(old self)
   claim before Pool.keep(_, miss, notice) { (old self).leads_to(miss.name, notice) }
 
-  var started = try_to_start(path, args)
-  while started is :failed(:too_many) and not @running.is_empty() {
+  loop {
     invariant @follows(old self)
 
-    @wait_until_at_most(@running.size - 1)
-    started = try_to_start(path, args)
-  }
+    // A script that ends during the attempt may have freed its files too late for it.
+    others = @running.size
+    started = @watch_during(() => try_to_start(path, args)) else fail @stop()
+    if started is not :failed(:too_many) or others == 0 {
+      logging.info("starting", [("component", "{component}"), ("script", "{path}")])
+      return started
+    }
 
-  logging.info("starting", [("component", "{component}"), ("script", "{path}")])
-  started
+    @wait_until_at_most(others - 1)
+  }
 }
 
 // A script runs in its own folder, so that it works whichever manifest names it.

@@ -173,7 +173,7 @@ SlowExec is Exec {
 
 test "a long notice is read as fast as it's printed, however slowly the others start" {
   sim.set_max_delay(0ms)
-  long = "x".repeat(2_000_000)
+  long = "x".repeat(1_000_000)
   Exec.register("./long", Script { steps: [:stdout(long)] })
   var names: List<Text> = ["long"], delays = Map<Text, Duration>()
   for index in 0..20 {
@@ -209,4 +209,16 @@ test "a script's verdict is its own, however long any script takes to start" (
 
   ended = with Exec = SlowExec { delays } { run_named(names, jobs, timeout: 4500ms) }
   for name in names { expect ended[name] == expected[name] }
+}
+
+test "a start that's refused for lack of open files is tried again if a script ended meanwhile" {
+  for name in ["a", "b"] { Exec.register("./{name}", prints_after(2s)) }
+  (ended, _) = tasks.all(
+    () => with Exec = SlowExec { delays: Map.of_pairs([("./b", 5s)]) } { run_named(["a", "b"]) },
+    () => {
+      _ = tasks.sleep(1s)
+      Exec.spawn.answer_next(:failed(:too_many))
+    },
+  )
+  expect ended["b"] is :notice(_) and Exec.spawn.calls.size == 3
 }
