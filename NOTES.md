@@ -18,8 +18,8 @@
    no other bundle. An older notice never stands in for it.
 5. A bundle's file is written only after all of its scripts have ended.
 6. No more scripts run at once than I allowed, and one that hangs is stopped at its time limit, unless
-   the run is suspended (see README.md). Large inputs or a slow cache never get a healthy one
-   called hung.
+   the run is suspended (see README.md). None is kept waiting to print, or called hung, because of large
+   inputs, a slow cache or other scripts that are being started.
 7. Output that was cut short at a limit is never used as a notice.
 8. A reused notice is, byte for byte, one that was accepted for that same component, declared the same
    way, with the same script and inputs, and the same arguments once they're filled in. So a notice
@@ -49,6 +49,8 @@
 - An incomplete bundle gets a file marked INCOMPLETE, under its usual name, so that it replaces an
   older complete one.
 - `--timeout` is one limit, which each script gets in full, counted from its own start.
+- A script whose file is slow to open is waited for, however long that takes, and those after it wait
+  too. If the rest of its start takes over 30 seconds, as when its interpreter stalls, it fails.
 - What a failed script printed is left out of the files, since it may be only part of a notice.
 - A notice is copied byte for byte, in any encoding. A newline is added if it doesn't end with one.
 - At its time limit, a script and all that it started get SIGTERM, and SIGKILL a second later.

@@ -308,6 +308,38 @@ test "a signal stops a run in which a script is waiting for room" {
   })
 }
 
+test "a script that's slow to open is waited for, while the others are still read and timed" {
+  hangs = each(false, true)
+  with_example(() => {
+    long = "A".repeat(200_000)  // This is more than a pipe holds.
+    Exec.register("./a.sh", prints(long, after: if hangs { 90s } else { 30s }))
+    write_file("team/b.sh", "echo B")
+    scenarios.set_disk_fault(:stalled("team/b.sh"))
+    process = start_command(command)
+    wait(60500ms)
+    expect Exec.signals.has(:term) == hangs
+    wait(5m)
+    expect Exec.calls == [["./a.sh"]]
+    scenarios.set_disk_fault(:ok)
+
+    expect process.wait_for_exit(1m) == if hangs { 1 } else { 0 }
+    expect process.stdout().contains("  web: complete\n")
+    expect read_file("out/cli.NOTICE.txt") is some(file) and file.contains(long) != hangs
+  })
+}
+
+test "a signal stops a run that's waiting to open a script, which is then never started" {
+  with_example(() => {
+    write_file("team/b.sh", "echo B")
+    scenarios.set_disk_fault(:stalled("team/b.sh"))
+    process = start_command(command)
+    wait(5s)
+    process.signal(:int)
+    expect process.wait_for_exit(1s) == 130 and Exec.signals.has(:term)
+    expect Exec.calls == [["./a.sh"]]
+  })
+}
+
 test "one failure makes a large bundle incomplete, wherever it is" {
   with_example(() => {
     // The later a component is declared, the sooner it ends.

@@ -4,6 +4,7 @@ part proofs/runner
 import children { Children }
 import cores
 import exec
+import file_details
 import logging
 import system
 import tasks
@@ -372,6 +373,10 @@ fn Pool.start(edit self, component: Str, path: Str, args: [Text]) -> exec.StartR
 
 // A script runs in its own folder, so that it works whichever manifest names it.
 fn try_to_start(path: Str, args: [Text]) -> exec.StartResult {
+  // A slow file is waited for here, since giving up on a start, after 30s or at a signal, holds up
+  // the whole program for seconds. If the file can't be run, the start will say why.
+  _ = file_details.open_regular_file(system.any_path(path)) catch _ {}
+
   (folder, some(file_name)) = path.cut_last('/') else panic("a located script has a folder")
   options = exec.Start {
     output: :pipe,

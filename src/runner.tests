@@ -1,9 +1,10 @@
 import exec { FakeExec, FakeStreams, Script, Scripts }
 import net
 import sim { Sim }
-import system { FakeLog }
+import system { FakeDisk, FakeLog }
 
 with Exec, Scripts = FakeExec.new(), Net = FakeStreams.new(), Log = FakeLog.new()
+with Fs, Disk, FileInfo, FileControl = FakeDisk.new()
 
 // Runs the script "./NAME" for each name.
 fn run_named(names: [Text], jobs: Jobs = 4, timeout: Duration = 1m) -> Outcomes {

@@ -47,6 +47,18 @@ END
 stall slow
 expect_right_verdicts
 
+# A signal doesn't have to wait for the slow one either, so `over` is stopped in time.
+stall slow
+"$PROGRAM" m.json --out out --timeout 60s > summary 2> log &
+pid=$!
+sleep 2.2
+kill -TERM "$pid"
+code=0
+wait "$pid" || code=$?
+wait "$holder"
+test "$code" = 143
+test ! -e overran
+
 # This time it's the script's interpreter that's slow to open.
 cp /bin/sh sh
 printf '#!%s/sh\necho ok\n' "$PWD" > slow
