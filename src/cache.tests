@@ -1,4 +1,5 @@
-import system { FakeDisk }
+import system { FakeDisk, FileTime }
+import unix { FileInfo }
 
 fn checkout() -> FakeDisk {
   var disk = FakeDisk.new()
@@ -223,4 +224,103 @@ test "the entries that an earlier release kept are still found" {
   io.save("one/notice.sh", "#!/bin/sh\necho MIT\n")
   io.save("kept/{key}", "{checksum}\nMIT\n")
   expect found(declared: declared) == "MIT\n".bytes
+}
+
+// A disk whose clock only moves in ticks, so that two changes can leave a file the same times.
+type CoarseTimes { tick: Duration }
+
+CoarseTimes is FileInfo {
+  fn stat_of(self, file: system.OpenFile) -> FileInfo.stat_of {
+    var answer = FileInfo.stat_of(file)
+    if edit answer is :ok(found) {
+      found.changed =
+        FileTime.of(Moment.from_ms(found.changed.moment().ms() / @tick.ms() * @tick.ms()))
+    }
+
+    answer
+  }
+
+  forward stat, id_of, open_parent, read_folder, read_names, read_link_in, disk_space, get_attribute
+  forward read_attributes, check_access, has_writer_in, real_path_of, take_cause, forget_causes
+  forward are_new_files_private
+}
+
+const large_size = 70_000
+
+// Changes the last byte of one/LICENSE, and leaves its size and modification time as they were.
+fn change_license(to: u8, in_place: Bool) {
+  contents = List.filled(large_size - 1, u8(0)) + [to]
+  if in_place {
+    io.open_to_write("one/LICENSE").write_at(0, contents)
+  } else {
+    io.save("one/LICENSE", contents)
+  }
+
+  file_details.set_times("one/LICENSE", FileTime.from_seconds(1), FileTime.from_seconds(1))
+}
+
+fn large_reads() -> Int {
+  Disk.read_at_yielding.calls.count(call => call.args.at == chunk_size)
+}
+
+table Pause | time: Duration {
+  moment    | 3ms
+  blink     | 150ms
+  second    | 1s
+  long      | 3s
+}
+
+type Step = keep | change(Bool, in_place: Bool) | pause(Pause)
+type Steps = List<Step> where it.size <= 16
+
+test "a shared file's every change is seen, and it isn't read for each component" (
+  steps: Steps,
+  is_fat: Bool,
+) {
+  with FileInfo = CoarseTimes { tick: if is_fat { 2s } else { 10ms } } {
+    var last_byte: u8 = 0, kept = Set<u8>()
+    change_license(last_byte, in_place: true)
+    for step in steps {
+      match step {
+        :keep => if kept.add(last_byte) { keep([last_byte]) }
+        :change(to, in_place) => {
+          last_byte = if to { 1 } else { 0 }
+          change_license(last_byte, in_place)
+        }
+        :pause(pause) => _ = tasks.sleep(pause.time)
+      }
+
+      if kept.has(last_byte) { expect found() == [last_byte] } else { expect found() is none }
+    }
+
+    // A new state that's left alone is soon read for the last time, however its path is spelled.
+    _ = tasks.sleep(3s)
+    change_license(2, in_place: true)
+    _ = found()
+    _ = tasks.sleep(3s)
+    earlier = large_reads()
+    for input in ["LICENSE", "./LICENSE", "../one/LICENSE"] {
+      keep("notice", name: input, declared: Component { ..zlib, inputs: [input] })
+      keep("notice", name: input, declared: Component { ..zlib, script: input })
+    }
+
+    expect large_reads() - earlier == 1
+  }
+}
+
+// After the first, writes through a mapping don't change a file's times.
+test "a change is seen without any new time, if a program has had the file open for writing" {
+  change_license(0, in_place: true)
+  file_details.make_symlink("LICENSE", "one/link")
+  declared = Component { ..zlib, inputs: [each("LICENSE", "link")] }
+  writer = io.open_to_write("one/LICENSE")
+  with FileInfo = CoarseTimes { tick: 24h } {
+    keep("notice", declared: declared)
+    _ = tasks.sleep(3s)
+    expect found(declared: declared) is not none
+    writer.write_at(0, "changed")
+    file_details.set_times("one/LICENSE", FileTime.from_seconds(1), FileTime.from_seconds(1))
+    writer.close()
+    expect found(declared: declared) is none
+  }
 }
