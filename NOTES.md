@@ -22,8 +22,8 @@
    inputs, a slow cache or other scripts that are being started.
 7. Output that was cut short at a limit is never used as a notice.
 8. A reused notice is, byte for byte, one that was accepted for that same component, declared the same
-   way, with the same script and inputs, and the same arguments once they're filled in. So a notice
-   that was printed for one `{bundle}` is never reused for another.
+   way, with the same bytes in its script and inputs, and the same arguments once they're filled in. So
+   a notice that was printed for one `{bundle}` is never reused for another.
 9. A script gets exactly its own component's arguments, filled in, and no others.
 10. A manifest without `args` gives the same results as before there were any, and the notices that
     were kept then are still reused.
@@ -74,9 +74,13 @@
   start from the link's folder.
 - A second run is refused while another is using the same output folder.
 - The order of a component's inputs is part of how it's declared. `"inputs": []` is the same as none.
-- A component's script and inputs are read when its turn to start comes, and again once its script has
-  ended. So it sees what an earlier script did to them. No script is started during that reading, or
+- A component's script and inputs are checked when its turn to start comes, and again once its script
+  has ended. So it sees what an earlier script did to them. No script is started during that check, or
   while the cache is being read or written.
+- A check reads the whole file, unless it's over 64K, this run has read it, and its inode, size,
+  modification time and change time (ctime) are all still the same. That earlier reading only counts if
+  the run had already watched the file stay that way for 0.1 seconds, or 2.1 if its times are in whole
+  seconds, and no program was known to have it open for writing.
 - After a signal, the scripts are stopped first. Then the run has up to a minute to keep the accepted
   notices that it hasn't kept yet, and warns of any that are left. A second Ctrl-C ends it at once.
 - If two runs keep a notice for the same state of a component, the later one stays.

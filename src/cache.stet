@@ -7,6 +7,7 @@ import json { Json }
 import sha256 { Sha256 }
 import system
 import tasks
+import ./stamps { Digests, Stamp }
 import ./manifest { Component }
 
 // The components' paths are absolute, or start from `base`.
@@ -140,15 +141,60 @@ spec fn was_read(path: Path, contents: [u8]) -> Bool {
   }
 }
 
+// Whether the file that was opened at this path was seen to have this stamp.
+spec fn has_stamp(path: Path, stamp: Stamp) -> Bool {
+  any file_details.open_regular_file(opened) returned file {
+    opened == path
+      and any stamps.stamp_of(of) returned found { of.name == file.name and found == stamp }
+  }
+}
+
+spec fn was_recalled(path: Path, digest: Str) -> Bool {
+  last Digests.recall(stamp) returned some(known) and known == digest and has_stamp(path, stamp)
+}
+
 // Only a regular file is opened, since a device may never end, and a pipe's bytes are for the
 // script.
 fn digest_file(path: Path) -> Text {
   claim never uses files except [files.read]
+
+  // It's the digest of the file's bytes, or the one that's remembered for the file as it is now.
   claim every contents: List<u8> {
-    if succeeds and was_read(path, contents) { result == codec.hex_of(sha256.sha256_of(contents)) }
+    if succeeds and was_read(path, contents) {
+      result == codec.hex_of(sha256.sha256_of(contents)) or was_recalled(path, result)
+    }
+  }
+
+  // A digest is only remembered for the stamp that its file had, and that had settled, when the
+  // reading began.
+  claim before stamps.is_settled(_, _) { hash_file never called }
+  claim before Digests.remember(stamp, digest) {
+    has_stamp(path, stamp)
+      and last stamps.is_settled(path, stamp) returned true
+      and every contents: List<u8> {
+        if was_read(path, contents) { digest == codec.hex_of(sha256.sha256_of(contents)) }
+      }
   }
 
   file = file_details.open_regular_file(path)
+  stamp = stamps.stamp_of(file)
+  if Digests.recall(stamp) is some(digest) { return digest }
+
+  // A small file is always read. That costs little, and those in /proc change with no new stamp.
+  will_last = stamp.size > chunk_size and stamps.is_settled(path, stamp)
+  digest = hash_file(file)
+  if will_last { Digests.remember(stamp, digest) }
+  digest
+}
+
+fn hash_file(file: io.File) -> Text {
+  claim never uses files except [files.read]
+  claim every contents: List<u8> {
+    if succeeds and io.holds(file.name, contents) {
+      result == codec.hex_of(sha256.sha256_of(contents))
+    }
+  }
+
   var hash = Sha256.new(), buffer = List.filled(chunk_size, u8(0)), position = 0
   spec var hashed: [u8] = []
   loop {

@@ -14,6 +14,7 @@ import ./cache { Cache, Miss }
 import ./log_buffer { LogBuffer }
 import ./manifest { Bundle, Component, Manifest }
 import ./runner
+import ./stamps { Digests }
 import ./summary { WriteErrors }
 
 // The scripts are run in one batch, and no file is saved until all of that batch has ended.
@@ -52,6 +53,7 @@ claim before runner.run_all(_, base, _, kept) {
 }
 
 claim never uses Miss.keep except [runner.run_all]
+claim never uses Digests.remember except [cache.digest_file]
 
 // Whatever is saved or printed is the text for that manifest, and for what came of its scripts.
 claim before io.save(path, text, _) {
@@ -201,7 +203,7 @@ fn run_scripts(
   kept: Cache?,
   edit log: LogBuffer,
 ) -> runner.Results
-    uses programs, files, tasks, Clock, Log.implement, exec.any_program, system.any_path {
+    uses programs, files, tasks, Clock, Digests, Log.implement, exec.any_program, system.any_path {
   with Log = edit log {
     with Log = logging.JsonLogger.new() { runner.run_all(components, base, limits, kept) }
   }

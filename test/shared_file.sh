@@ -66,3 +66,17 @@ expect_noticed() {
 
 expect_noticed 4
 expect_noticed 5M
+
+# Nor does a program that has the file mapped get a change past it, though that moves no time at all.
+printf '#!/bin/sh\ntouch go\nuntil test -e gone; do sleep 0.1; done\necho done\n' > edit
+timeout 60 python3 -c 'import mmap, os, time
+mapped = mmap.mmap(os.open("LICENSE", os.O_RDWR), 0)
+mapped[:3] = b"MIT"
+open("ready", "w").close()
+while not os.path.exists("go"): time.sleep(0.1)
+mapped[:3] = b"BSD"
+open("gone", "w").close()' &
+for _ in $(seq 100); do test -e ready && break || sleep 0.1; done
+expect_reused '2 of 5' --jobs 1
+wait
+test "$(tail -n 1 out/all.NOTICE.txt)" = BSD
