@@ -105,6 +105,33 @@ END
   test "$(grep -c starting log)" = 0
 done
 
+# These characters would reach the system as other bytes, but those on each side of them don't.
+for members in '"script": "/bin/echo", "args": ["\udbff\udee9"]' \
+  '"script": "/bin/echo", "version": "1\udbff\udee9", "args": ["v{version}"]' \
+  '"script": "/bin/uname", "inputs": ["LICENSE\udbff\ude80"]' '"script": "notice\udbff\udeff"'; do
+  cat > m.json <<END
+{"components": {"icons": "/bin/uname", "zlib": {$members}}, "bundles": {"all": ["icons", "zlib"]}}
+END
+  expect_run 2 < /dev/null
+  grep -q 'component "zlib" has a character from U+10FE80 to U+10FEFF' log
+  test "$(grep -c starting log)" = 0
+done
+
+beside=$(printf '\364\217\271\277\364\217\274\200')
+ln -s /bin/echo "echo$beside"
+cat > m.json <<'END'
+{
+  "components": {"fonts": {"script": "echo\udbff\ude7f\udbff\udf00", "args": ["\udbff\ude7f\udbff\udf00"]}},
+  "bundles": {"all": ["fonts"]}
+}
+END
+expect_run 0 <<END
+Complete bundles: 1 of 1
+  all: complete
+Failed extractors: 0 of 1
+END
+expect_notices all "$beside"
+
 # cached_manifest CRYPTO_EXIT_CODE MORE_OF_FONTS
 cached_manifest() {
   cat > m.json <<END
