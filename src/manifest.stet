@@ -51,6 +51,9 @@ pub type Manifest {
     every name in bundle.components { @components[name].is_filled_for(name, bundle.name) }
   }
 
+  // Each path and argument stands for its own bytes when it's handed to the system.
+  claim every _, component in @components { component.arrives_unchanged() }
+
 pub data Invalid { message: Text }
 
 // Whether the manifest has the document's bundles, with their components in the declared order, and
@@ -77,6 +80,14 @@ spec fn Component.is_filled_for(self, name: Str, bundle: Str) -> Bool {
     args.is_filled_with(arguments.Values { component: name, version: @version, bundle })
   }
 }
+
+spec fn Component.arrives_unchanged(self) -> Bool {
+  is_verbatim(@script)
+    and every input in @inputs { is_verbatim(input) }
+    and every argument in @filled_args() { is_verbatim(argument) }
+}
+
+spec fn is_verbatim(text: Str) -> Bool { system.unescaped_name(text) == text.bytes }
 
 spec fn Declaration.says(self, component: Component) -> Bool {
   match self {

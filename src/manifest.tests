@@ -135,3 +135,41 @@ test "a damaged manifest is refused, or still has a script for every component" 
     bundle => bundle.components.all(name => manifest.components.has(name))
   )
 }
+
+// Any character, but mostly one that's near those that Stet gives another meaning.
+type Suspect = any(Char) | near(Nearby)
+type Nearby = u32 where 0x10fe70 <= it <= 0x10ff10
+
+test "a text for the system is accepted exactly if the system would get its own bytes" (
+  suspect: Suspect,
+) {
+  char = match suspect {
+    :any(char) => char
+    :near(code) => Char.of(code) else panic("it's below the last character")
+  }
+
+  text = json.quote("a{char}b")
+  for (members, place) in [
+    ("\"script\": {text}", "the path of its script"),
+    ("\"script\": \"s\", \"inputs\": [\"LICENSE\", {text}]", "the path of an input"),
+    ("\"script\": \"s\", \"args\": [\"-n\", {text}]", "an argument"),
+    ("\"script\": \"s\", \"version\": {text}, \"args\": [\"\{version}\"]", "an argument"),
+  ] {
+    for bundles in [`{"x": ["a"]}`, `{"x": ["b"]}`] {
+      verdict = refusal("\{\"a\": \{{members}}, \"b\": \"b.sh\"}", bundles)
+      if system.raw_name_bytes("{char}") != "{char}".bytes {
+        expect verdict.starts_with(
+          "component \"a\" has a character from U+10FE80 to U+10FEFF in {place}, "
+        )
+      } else if char != '\0' {
+        expect verdict == "accepted"
+      }
+    }
+  }
+}
+
+test "a version may have any character if it isn't passed, but a name that's passed can't" {
+  expect refusal(`{"a": {"script": "s", "version": "\udbff\udee9"}}`, `{"x": ["a"]}`) == "accepted"
+  declared = `{"a": {"script": "s", "args": ["{bundle}"]}}`
+  expect refusal(declared, `{"\udbff\udee9": ["a"]}`).ends_with("needs a name that can be printed")
+}
