@@ -24,9 +24,10 @@
 8. A reused notice is, byte for byte, one that was accepted for that same component, declared the same
    way, with the same bytes in its script and inputs, and the same arguments once they're filled in. So
    a notice that was printed for one `{bundle}` is never reused for another.
-9. A script gets exactly its own component's arguments, filled in, and no others.
-10. A manifest without `args` gives the same results as before there were any, and the notices that
-    were kept then are still reused.
+9. A script gets exactly its own component's arguments, filled in, and no others. A manifest is refused
+   if an argument or a path has a character that would be changed on the way.
+10. A manifest without `args` that's accepted gives the same results as before there were any, and the
+    notices that earlier releases kept are still reused.
 
 ## Other rules
 - A manifest is refused, before any script runs, if it has no bundles, an empty bundle, a component
@@ -34,8 +35,9 @@
   version or an input that's blank or null.
 - `"args": null` is refused. So is a mistake in the `args` of a component that's in no bundle, where
   `{bundle}` counts as empty.
-- Arguments are checked once they're filled in, so a NUL in a version is only refused if `{version}`
-  is used.
+- Arguments are checked once they're filled in, so a NUL in a version, or one of U+10FE80 to U+10FEFF,
+  is only refused if `{version}` is used. Those characters are refused in the paths of a component that's
+  in no bundle too, and in its inputs even without `--cache`.
 - Arguments that are too long for Linux can't be passed, so they're refused. That's one of 128K or more,
   or a list that's over `getconf ARG_MAX`, usually 2M, counting 9 more bytes for each argument. The
   environment and the script's name share that room, and aren't counted. If they tip a list over, its

@@ -41,7 +41,8 @@ folder were refused, and 3 if a file or the summary couldn't be written.
 
 A component is the path of its script, or an object in which only `script` is required. `version` is
 any text, and `inputs` are the files that the notice depends on, located as scripts are. Those two are
-for `--cache`. `args` are the script's arguments.
+for `--cache`. `args` are the script's arguments. The private-use characters U+10FE80 to U+10FEFF can't
+be passed to the system, so a manifest that has one in a path or a filled-in argument is refused.
 
 A script is any executable file, named by a path that's absolute or starts from the manifest's folder.
 It runs in its own folder, with your environment, its `args` and no input, and prints its notice on
@@ -146,9 +147,10 @@ stops, and the limits that they share come after the list.
 - **Once.** A run starts each component's script at most once. A start is only tried again if it was
   refused for lack of open files.
 - **Arguments.** A script is handed its own component's `args`, in order, and no others. They're filled
-  in as above, and are right for every bundle that the component is in. None holds a NUL. That they
-  reach the script unchanged is only tested, and the private-use characters U+10FE80 to U+10FEFF don't
-  (see REVIEWS.md). Refusing `{version}` with no version, and the limits on length, are only tested.
+  in as above, and are right for every bundle that the component is in. None holds a NUL, and no
+  argument or path of a component that's run holds a character that Stet would pass on as another byte. That the
+  system then delivers them is only tested, and so are refusing `{version}` with no version and the
+  limits on length.
 - **`--jobs`.** No more scripts run at once than `--jobs` allows. That it runs that many when it can is
   only tested.
 - **Waiting for room.** A script only fails for lack of open files if no other is still running. That

@@ -176,16 +176,33 @@ pub fn locate(written: Str, base: Str) -> Text {
 
 fn Declaration.component(self, name: Str, bundle: Str, room: Int) -> Component {
   claim if succeeds { @says(result) and result.is_filled_for(name, bundle) }
+  claim if succeeds { result.arrives_unchanged() }
 
   Members { script, version, inputs, args } = match self {
-    :path(path) => return Component { script: path }
+    :path(path) => Members { script: path }
     :object(members) => members
   }
 
+  check_characters(name, [script], "the path of its script")
+  check_characters(name, inputs, "the path of an input")
   if args.is_empty() { return Component { script, version, inputs } }
   values = arguments.Values { component: name, version, bundle }
   filled = arguments.fill(args, values, room) catch e { fail invalid("component", name, e.message) }
+  check_characters(name, filled.filled, "an argument")
   Component { script, version, inputs, args: filled }
+}
+
+// Stet uses these characters for the bytes of names that aren't UTF-8, and passes on those bytes.
+fn check_characters(name: Str, texts: [Text], place: Str) {
+  claim if succeeds {
+    every text in texts { is_verbatim(text) }
+  }
+
+  if texts.any(text => system.has_escapes(text)) {
+    problem =
+      "has a character from U+10FE80 to U+10FEFF in {place}, which can't be passed on as it is"
+    fail invalid("component", name, problem)
+  }
 }
 
 fn check_component(name: Str, component: Component) {
