@@ -173,3 +173,12 @@ test "a version may have any character if it isn't passed, but a name that's pas
   declared = `{"a": {"script": "s", "args": ["{bundle}"]}}`
   expect refusal(declared, `{"\udbff\udee9": ["a"]}`).ends_with("needs a name that can be printed")
 }
+
+test "a refusal shows a name that's written with an escape" {
+  (spelled, shown) = each((`caf\u00e9`, "café"), (`a\/b`, "a/b"), (`a\"b`, `a\"b`))
+  (member, problem) =
+    each(("args", "must be a list"), ("inputs", "must be a list"), ("version", "must be a string"))
+  declared = "\{\"{spelled}\": \{\"script\": \"/bin/echo\", \"{member}\": 1}}"
+  expect refusal(declared, "\{\"all\": [\"{spelled}\"]}")
+    == "\"components.{shown}.{member}\": {problem}"
+}

@@ -105,6 +105,12 @@ END
   test "$(grep -c starting log)" = 0
 done
 
+cat > m.json <<'END'
+{"components": {"caf\u00e9": {"script": "/bin/echo", "args": "x"}}, "bundles": {"all": ["caf\u00e9"]}}
+END
+expect_run 2 < /dev/null
+grep -qxF 'notices: m.json: "components.café.args": must be a list' log
+
 # These characters would reach the system as other bytes, but those on each side of them don't.
 for members in '"script": "/bin/echo", "args": ["\udbff\udee9"]' \
   '"script": "/bin/echo", "version": "1\udbff\udee9", "args": ["v{version}"]' \
