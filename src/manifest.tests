@@ -182,3 +182,62 @@ test "a refusal shows a name that's written with an escape" {
   expect refusal(declared, "\{\"all\": [\"{spelled}\"]}")
     == "\"components.{shown}.{member}\": {problem}"
 }
+
+// The ways to write one character of a name. `plain` is only escaped if it has to be.
+table Letter | plain: Str | escaped: Str {
+  ascii      | "u"        | `\u0075`
+  accent     | "é"        | `\u00E9`
+  chinese    | "字"       | `\u5b57`
+  emoji      | "😀"       | `\ud83d\ude00`
+  slash      | "/"        | `\/`
+  quote      | `\"`       | `\u0022`
+  backslash  | `\\`       | `\u005c`
+  newline    | `\n`       | `\u000a`
+  dot        | "."        | `\u002e`
+}
+
+data Written { letter: Letter, is_escaped: Bool }
+type ShortName = List<Written> where it.size <= 20
+
+// Each has a mistake in or under the name N.
+const faulty_manifests: List<Text> = [
+  `{"components": {"N": {"script": "s", "args": "x"}}, "bundles": {"x": ["N"]}}`,
+  `{"components": {"N": {"script": "s", "args": ["\ud800"]}}, "bundles": {"x": ["N"]}}`,
+  `{"components": {"N": {"script": "s", "input": []}}, "bundles": {"x": ["N"]}}`,
+  `{"components": {"a\\": "\"", "N": {}}, "bundles": {"x": ["N"]}}`,
+  `{"components": {"N": 1}, "bundles": {"x": ["N"]}}`,
+  `{"components": {"N": ""}, "bundles": {"x": ["N"]}}`,
+  `{"components": {"N": "s", "N": "s"}, "bundles": {"x": ["N"]}}`,
+  `{"components": {"a": "s"}, "bundles": {"x": ["N"]}}`,
+  `{"components": {"a": "s"}, "bundles": {"N": [1]}}`,
+  `{"components": {"a": "s"}, "bundles": {"N": []}}`,
+  `{"components": {"a": "s"}, "bundles": {"N": ["a"], "N": ["a"]}}`,
+]
+
+fn message_for(manifest: Str, name: Str) -> Text {
+  _ = parse(manifest.replace("N", name)) catch e { return e.message }
+  "accepted"
+}
+
+test "a refusal shows a name the same way, however the manifest spells it" (name: ShortName) {
+  plain = "n" + name.map(written => written.letter.plain).join("")
+  spelled =
+    "n" + name.map(it => if it.is_escaped { it.letter.escaped } else { it.letter.plain }).join("")
+  for manifest in faulty_manifests {
+    expect message_for(manifest, spelled).contains(plain)
+    expect message_for(manifest, spelled) == message_for(manifest, plain)
+  }
+}
+
+test "a long name is cut short at the same place, however it's spelled" {
+  count = each(20, 33, 34, 200)
+  for manifest in faulty_manifests {
+    expect message_for(manifest, `\u5b57`.repeat(count))
+      == message_for(manifest, "字".repeat(count))
+  }
+}
+
+test "a syntax error's place is in the manifest as it's written" {
+  expect message_for(`{"components": {"N": {"script": "s",}}}`, `caf\u00e9`)
+    == "must be JSON, but has a syntax error at byte 44"
+}
