@@ -33,6 +33,8 @@
 - A manifest is refused, before any script runs, if it has no bundles, an empty bundle, a component
   twice in one bundle, a component that isn't declared, a repeated or unknown JSON key, or a
   version or an input that's blank or null.
+- A refusal shows a name as a JSON string with no needless escapes, such as `café` or `a\"b`, however the
+  manifest spells it. In a path such as `components.NAME.args`, it's cut to 100 bytes.
 - `"args": null` is refused. So is a mistake in the `args` of a component that's in no bundle, where
   `{bundle}` counts as empty.
 - Arguments are checked once they're filled in, so a NUL in a version, or one of U+10FE80 to U+10FEFF,
