@@ -1,17 +1,13 @@
 # Notes
 
 ## Open questions
-- **What should `{bundle}` be for a component that's in several bundles?** It's meant to name the
-  bundle that the notice is for. That would take one run of the script for each bundle, but SPEC.md and
-  rule 2 allow only one in all, and passing the first bundle's name would put the wrong product in the
-  others' notices. So for now, such a manifest is refused. The way round it is to declare a component
-  for each bundle, with the same script. Should the script run once for each bundle instead?
+None.
 
 ## Rules that always hold
 1. A bundle's notices are in the order that I declared, whatever order the scripts finished in, and
    whether or not they were reused.
 2. A component's script runs at most once in a run, however many bundles share it, and however long it
-   waited for room.
+   waited for room. So a component that's in several bundles is refused if its `args` use `{bundle}`.
 3. A bundle is called complete only if every component has a notice: its script exited cleanly and
    printed something in this run, or its notice was reused as rule 8 allows.
 4. A script that fails, hangs or prints nothing makes every bundle that contains it incomplete, and

@@ -85,6 +85,8 @@ The manifest is refused, before any script starts, if a component's `args`:
 
 **A script runs only once, so it can only be told one bundle.** If a component ships in several, and its
 notice has to name each, declare it once for each bundle, as `zlib-desktop` and `zlib-server`.
+The cost is that those are then its names: the section's heading and `{component}` read `zlib-desktop`,
+and not `zlib`.
 
 ## Reusing notices
 
@@ -111,6 +113,10 @@ File times and the checkout's location don't matter, and nor do the bundles, apa
 Notices of earlier states stay, so going back to an older release reuses them. Nothing is pruned, and
 you can delete the folder between runs. Runs with different output folders can share it at the same
 time. Anyone who can write to it can put a notice there, so share it only with people that you trust.
+
+**Projects that share a cache get each other's notice** for a component with the same name, declaration
+and script, unless its inputs differ. So list the license files in `inputs`, or give each project a
+cache of its own.
 
 - A failure is never kept, and an older notice never stands in for a script that fails.
 - A notice isn't kept if the script or an input can't be read, is no regular file or differs after the
