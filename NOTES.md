@@ -1,7 +1,14 @@
 # Notes
 
 ## Open questions
-None.
+- **Is it enough to go by a large file's change time (ctime) within one run?** Only reading it for every
+  component would notice every change, and that took minutes. Rule 8 now relies on the system to move
+  that time. It doesn't on a disk such as FAT or sshfs, if the size and the modification time are put
+  back. Nor does it always for a write through a memory mapping, though that's still noticed if the
+  system said that the file was open for writing. For now, the rest of those rare changes can be missed.
+- **May rule 6 lapse for two seconds if an interpreter stalls?** Stet gives up on a start after 30
+  seconds, and holds up the whole program while it does. The script's own file is opened beforehand, with
+  no limit, so it takes a stall in something else, such as the program on its `#!` line.
 
 ## Rules that always hold
 1. A bundle's notices are in the order that I declared, whatever order the scripts finished in, and
@@ -50,7 +57,7 @@ None.
   older complete one.
 - `--timeout` is one limit, which each script gets in full, counted from its own start.
 - A script whose file is slow to open is waited for, however long that takes, and those after it wait
-  too. If the rest of its start takes over 30 seconds, as when its interpreter stalls, it fails.
+  too. If the rest of its start takes over 30 seconds, it fails.
 - What a failed script printed is left out of the files, since it may be only part of a notice.
 - A notice is copied byte for byte, in any encoding. A newline is added if it doesn't end with one.
 - At its time limit, a script and all that it started get SIGTERM, and SIGKILL a second later.

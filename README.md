@@ -53,7 +53,8 @@ tool that starts one has to be run without it, as with Gradle's `--no-daemon`.
 
 A suspended run, as after Ctrl-Z, doesn't watch its scripts, which carry on. One that runs over its
 time limit but ends cleanly meanwhile is accepted, and a healthy one that's waiting to print can be
-called hung.
+called hung. The same goes for two seconds after a start is given up on, which happens if a script's
+interpreter stalls for 30 seconds. Otherwise, scripts are read and timed however slowly another starts.
 
 ## Passing arguments
 
@@ -109,14 +110,15 @@ when it was printed:
 environment, a file that isn't in `inputs` (even if `args` name it), a tool that the script runs and the
 script's permissions. So does a change to an input that's made and undone while the script runs.
 
-File times and the checkout's location don't matter, and nor do the bundles, apart from `{bundle}`.
-Notices of earlier states stay, so going back to an older release reuses them. Nothing is pruned, and
-you can delete the folder between runs. Runs with different output folders can share it at the same
-time. Anyone who can write to it can put a notice there, so share it only with people that you trust.
+A large file that many components share is only read a few times in a run, while it stays the same. A
+change during the run is spotted by the file's change time (ctime), even if its size and modification
+time are put back. NOTES.md has the rare changes that don't move that time.
 
-**Projects that share a cache get each other's notice** for a component with the same name, declaration
-and script, unless its inputs differ. So list the license files in `inputs`, or give each project a
-cache of its own.
+Between runs, file times and the checkout's location don't matter, and nor do the bundles, apart from
+`{bundle}`. Notices of earlier states stay, so going back to an older release reuses them. Nothing is
+pruned, and you can delete the folder between runs. Runs with different output folders can share it at
+the same time. Anyone who can write to it can put a notice there, so share it only with people that you
+trust.
 
 - A failure is never kept, and an older notice never stands in for a script that fails.
 - A notice isn't kept if the script or an input can't be read, is no regular file or differs after the
@@ -124,6 +126,10 @@ cache of its own.
   doesn't change, and a warning in the log says why.
 - A kept notice that's damaged, can't be read or is over `--max-output` counts as absent.
 - A run that's stopped by a signal still keeps the notices that it had accepted.
+
+**Projects that share a cache get each other's notice** for a component with the same name, declaration
+and script, unless its inputs differ. So list the license files in `inputs`, or give each project a
+cache of its own.
 
 ## What it writes
 
@@ -154,9 +160,9 @@ stops, and the limits that they share come after the list.
   refused for lack of open files.
 - **Arguments.** A script is handed its own component's `args`, in order, and no others. They're filled
   in as above, and are right for every bundle that the component is in. None holds a NUL, and no
-  argument or path of a component that's run holds a character that Stet would pass on as another byte. That the
-  system then delivers them is only tested, and so are refusing `{version}` with no version and the
-  limits on length.
+  argument or path of a component that's run holds a character that Stet would pass on as another byte.
+  That the system then delivers them is only tested, and so are refusing `{version}` with no version and
+  the limits on length.
 - **`--jobs`.** No more scripts run at once than `--jobs` allows. That it runs that many when it can is
   only tested.
 - **Waiting for room.** A script only fails for lack of open files if no other is still running. That
@@ -170,13 +176,17 @@ stops, and the limits that they share come after the list.
   whitespace. A script that ends that cleanly can only be failed for printing nothing or too much. That
   those two verdicts are right is only tested, and so is spotting blank output in UTF-16.
 - **Keeping.** Only a notice that was accepted in this run is kept, and only for the component whose
-  script printed it. It isn't kept unless the script and its inputs, read again, are as they were before
-  it started. That accepted notices do get kept, even after a signal, is only tested.
+  script printed it. It isn't kept unless the script and its inputs, checked again, are as they were
+  before it started. That accepted notices do get kept, even after a signal, is only tested.
 - **Reusing.** A notice is only reused with `--cache`, for a component with a version or inputs, and its
   script is then never started. It's whole, and within `--max-output`. It was kept under the same name,
   the same declaration and the same filled-in arguments, with the same bytes in the script and in each
   input. That every notice which could be reused is, even one from before there were `args`, is only
   tested.
+- **Checking a file.** For those two rules, a file is either read in full, or its digest is the one
+  that's remembered for its present stamp. Only the true digest of a file that was judged to have
+  settled is remembered. That the stamp is its inode, size and times, the judging, storing and finding a
+  digest by its stamp, and that a shared file isn't read again, are only tested.
 - **Files.** No bundle's file is saved until every script that ran has ended. What's saved is a title
   and then one section for each component, in the bundle's order, with its whole notice or else MISSING
   and its failure. The first word is COMPLETE exactly when every component has a notice.
@@ -195,16 +205,17 @@ The limits that they share:
   working folder, the name and folder of a bundle's file, and that no two bundles share a file.
 - **Stet's libraries are trusted** to parse the options, to start a script, and to say truly whether it
   started, what it printed and how it ended.
-- **The cache's rules assume** that no file changes while it's being read, that nobody forges an entry,
-  and that SHA-256 has no collisions.
+- **The cache's rules assume** that no file changes while it's being read, that a change to a file over
+  64K moves its change time, that nobody forges an entry, and that SHA-256 has no collisions.
 
 ## What's only tested
 
 Besides what's named above: parsing the options, which kind of failure a script is blamed for,
 signals, keeping a second run out of the folder, replacing a file whole, what the log says, sharing a
-cache, and that large inputs or a slow cache don't hold up the running scripts. Those are tested on a
-simulated machine, against a model and with injected faults, and the scripts in test/ run the built
-program on real processes.
+cache, how a refusal shows a name, and that large inputs, a slow cache or a slow start don't hold up the
+running scripts. Those are tested on a simulated machine, against a model and with injected faults, and
+the scripts in test/ run the built program on real processes. slow/busy.sh does that on a machine that it
+overloads, so it's run by hand.
 
 That Stet's `children` library only reports on a script that's running is checked at run time,
 by a panic.
