@@ -324,3 +324,15 @@ test "a change is seen without any new time, if a program has had the file open 
     expect found(declared: declared) is none
   }
 }
+
+test "a small file is read every time, since one in /proc changes without any new time" {
+  with FileInfo = CoarseTimes { tick: 24h } {
+    for contents in ["MIT", "BSD"] {
+      io.open_to_write("one/LICENSE").write_at(0, contents)
+      file_details.set_times("one/LICENSE", FileTime.from_seconds(1), FileTime.from_seconds(1))
+      keep(contents)
+      _ = tasks.sleep(3s)
+      expect found() == contents.bytes
+    }
+  }
+}
