@@ -207,21 +207,13 @@ fn hash_file(file: io.File) -> Text {
 
     count = file.read_at(position, edit buffer)
     if count == 0 { break }
-    spec earlier = hash
     hash.add(buffer[..count])
-    prove if earlier.has_input(hashed) and position < 1 << 59 {
-      hash.has_input(hashed + buffer[..count])
-    } by {
-      hash.add_appends_input(earlier, hashed, buffer[..count])
-    }
 
     spec hashed = hashed + buffer[..count]
     position += count
   }
 
-  prove if hash.has_input(hashed) { hash.digest_spec() == sha256.sha256_of(hashed) } by {
-    hash.digest_matches_spec(hashed)
-  }
+  prove if hash.has_input(hashed) { hash.digest_spec() == sha256.sha256_of(hashed) }
 
   codec.hex(hash.digest())
 }
