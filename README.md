@@ -51,11 +51,6 @@ standard output. It has all your rights, so use only a manifest that you trust.
 A script that leaves a daemon running fails, even if it exits with 0, and the daemon is killed. So a
 tool that starts one has to be run without it, as with Gradle's `--no-daemon`.
 
-A suspended run, as after Ctrl-Z, doesn't watch its scripts, which carry on. One that runs over its
-time limit but ends cleanly meanwhile is accepted, and a healthy one that's waiting to print can be
-called hung. The same goes for two seconds after a start is given up on, which happens if a script's
-interpreter stalls for 30 seconds. Otherwise, scripts are read and timed however slowly another starts.
-
 ## Passing arguments
 
     "zlib": {
@@ -110,9 +105,7 @@ when it was printed:
 environment, a file that isn't in `inputs` (even if `args` name it), a tool that the script runs and the
 script's permissions. So does a change to an input that's made and undone while the script runs.
 
-A large file that many components share is only read a few times in a run, while it stays the same. A
-change during the run is spotted by the file's change time (ctime), even if its size and modification
-time are put back. NOTES.md has the rare changes that don't move that time.
+A large file that many components share is only read a few times in a run, while it stays the same.
 
 Between runs, file times and the checkout's location don't matter, and nor do the bundles, apart from
 `{bundle}`. Notices of earlier states stay, so going back to an older release reuses them. Nothing is
@@ -147,6 +140,18 @@ order. This is the example's server.NOTICE.txt:
 Standard error gets a line of JSON when each script starts, and another when it ends or times out,
 with its exit status and the end of its own errors, up to 1,000 bytes. A reused component has one
 line, `reused`, in their place. A bundle's file doesn't show whether a notice was reused.
+
+## Limits
+
+- **A suspended run doesn't watch its scripts,** which carry on, as after Ctrl-Z. One that runs over its
+  time limit but ends cleanly meanwhile is accepted, and a healthy one that's waiting to print can be
+  called hung.
+- **A stalled interpreter has the same effect for two seconds.** If the program on a script's `#!` line
+  doesn't open within 30 seconds, the start is given up on, and that holds up the whole run.
+- **Within a run, a change to a file over 64K is spotted by its change time (ctime).** That works even if
+  its size and modification time are put back, except on a disk such as FAT or sshfs. A write through a
+  memory mapping may not move that time either, and is then missed unless the system says that the file
+  is open for writing.
 
 ## What's proved
 
@@ -205,8 +210,8 @@ The limits that they share:
   working folder, the name and folder of a bundle's file, and that no two bundles share a file.
 - **Stet's libraries are trusted** to parse the options, to start a script, and to say truly whether it
   started, what it printed and how it ended.
-- **The cache's rules assume** that no file changes while it's being read, that a change to a file over
-  64K moves its change time, that nobody forges an entry, and that SHA-256 has no collisions.
+- **The cache's rules assume** that no file changes while it's being read, that nobody forges an entry,
+  and that SHA-256 has no collisions.
 
 ## What's only tested
 
