@@ -55,6 +55,13 @@ type Pool {
     if output is :kept(bytes) { bytes.size <= @limits.max_output_bytes }
   }
 
+  // Only the scripts' events change the pool. `collect` and `finish` each apply one of those.
+  claim every method except [add, collect, finish] { @has_same_components(old self) }
+  claim every method except [add, collect, finish] { @follows(old self) }
+  claim every method except [keep] {
+    before Pool.keep(_, miss, notice) { (old self).leads_to(miss.name, notice) }
+  }
+
 // The components' paths are absolute, or start from `base`.
 pub fn run_all(
   components: Map<Text, Component>,
@@ -244,9 +251,6 @@ spec fn printed_by(component: Str) -> [u8] {
 // Returns the component's kept notice, or none if its script has to run.
 fn Pool.reuse(edit self, component: Str, declared: Component, kept: Cache?) -> List<u8>? {
   claim if succeeds and result is some(notice) { kept is not none and was_hit(component, notice) }
-  claim @has_same_components(old self)
-  claim @follows(old self)
-  claim before Pool.keep(_, miss, notice) { (old self).leads_to(miss.name, notice) }
 
   if not cache.can_keep(declared) { return none }
   match @look_up(component, declared, try kept) {
@@ -272,10 +276,6 @@ fn Pool.look_up(edit self, component: Str, declared: Component, folder: Cache) -
     }
   }
 
-  claim @has_same_components(old self)
-  claim @follows(old self)
-  claim before Pool.keep(_, miss, notice) { (old self).leads_to(miss.name, notice) }
-
   max_bytes = @limits.max_output_bytes
   @watch_during(() => folder.look_up(component, declared, max_bytes)) else fail @stop()
 }
@@ -283,11 +283,8 @@ fn Pool.look_up(edit self, component: Str, declared: Component, folder: Cache) -
 // Keeps the notices of the scripts that have ended, without leaving it for later, when their inputs
 // may have changed. Returns false if it was interrupted, and the rest are then still misses.
 fn Pool.keep_notices(edit self) -> Bool {
-  claim @has_same_components(old self)
-  claim @follows(old self)
-  claim before Pool.keep(_, miss, notice) { (old self).leads_to(miss.name, notice) }
-
   while @misses.find_where(miss => @ended.has(miss.name)) is some(index) {
+    invariant @has_same_components(old self)
     invariant @follows(old self)
 
     miss = copy @misses[index]
@@ -300,8 +297,6 @@ fn Pool.keep_notices(edit self) -> Bool {
 
 fn Pool.keep(edit self, miss: Miss, notice: [u8]) -> Bool {
   claim before Miss.keep(of, bytes) { identical(of, miss) and bytes == notice }
-  claim @has_same_components(old self)
-  claim @follows(old self)
 
   problem = @watch_during(() => miss.keep(notice)) else return false
   if problem is some(reason) { log_not_kept(miss.name, reason) }
@@ -320,10 +315,8 @@ fn Pool.watch_during<R: Owned>(edit self, work: concurrent fn() -> R) -> R? {
 }
 
 fn Pool.watch(edit self) {
-  claim @has_same_components(old self)
-  claim @follows(old self)
-
   loop {
+    invariant @has_same_components(old self)
     invariant @follows(old self)
 
     @processes.wait()
@@ -352,11 +345,9 @@ fn Pool.start(edit self, component: Str, path: Str, args: [Text]) -> exec.StartR
   }
 
   claim if succeeds and result is :failed(:too_many) { @running.is_empty() }
-  claim @has_same_components(old self)
-  claim @follows(old self)
-  claim before Pool.keep(_, miss, notice) { (old self).leads_to(miss.name, notice) }
 
   loop {
+    invariant @has_same_components(old self)
     invariant @follows(old self)
 
     // A script that ends during the attempt may have freed its files too late for it.
@@ -400,11 +391,9 @@ fn Pool.add(edit self, component: Str, take started: exec.StartResult) {
 
 fn Pool.wait_until_at_most(edit self, still_running: Int) {
   claim if succeeds { @running.size <= still_running }
-  claim @has_same_components(old self)
-  claim @follows(old self)
-  claim before Pool.keep(_, miss, notice) { (old self).leads_to(miss.name, notice) }
 
   while @running.size > still_running {
+    invariant @has_same_components(old self)
     invariant @follows(old self)
 
     @wait(at_most: forever)
@@ -413,10 +402,6 @@ fn Pool.wait_until_at_most(edit self, still_running: Int) {
 
 // Waits until some script prints or ends. Even with 0s, it handles what has happened so far.
 fn Pool.wait(edit self, at_most: Duration) {
-  claim @has_same_components(old self)
-  claim @follows(old self)
-  claim before Pool.keep(_, miss, notice) { (old self).leads_to(miss.name, notice) }
-
   tasks.limit_waits(at_most, () => @processes.wait())
   if tasks.is_canceled() { fail @stop() }
   @handle_events()
@@ -424,10 +409,6 @@ fn Pool.wait(edit self, at_most: Duration) {
 }
 
 fn Pool.stop(edit self) -> Interrupted {
-  claim @has_same_components(old self)
-  claim @follows(old self)
-  claim before Pool.keep(_, miss, notice) { (old self).leads_to(miss.name, notice) }
-
   @processes.stop_all()
   for component, _ in @running { logging.warn("stopped", [("component", "{component}")]) }
 
@@ -442,9 +423,6 @@ fn Pool.stop(edit self) -> Interrupted {
 }
 
 fn Pool.handle_events(edit self) {
-  claim @has_same_components(old self)
-  claim @follows(old self)
-
   while @processes.next() is some(event) {
     invariant @has_same_components(old self)
     invariant @follows(old self)

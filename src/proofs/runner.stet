@@ -4,13 +4,6 @@ part of runner
 // Whether the component is running or has ended.
 spec fn Pool.has(self, component: Str) -> Bool { @running.has(component) or @ended.has(component) }
 
-// This is the part of `follows` that isn't about events, and is much quicker to use on its own.
-spec fn Pool.has_same_components(self, earlier: Pool) -> Bool {
-  @limits == earlier.limits
-    and @running.size <= earlier.running.size
-    and every name: Text { @has(name) == earlier.has(name) }
-}
-
 // What's held of a component's output, or none if that was thrown away.
 spec fn Pool.held(self, component: Str) -> [u8]? {
   if @running.get(component) is some(output) {
@@ -29,11 +22,17 @@ spec fn Pool.fits_events(self) -> Bool {
   }
 }
 
-// Whether this is `earlier` with the events since then applied, and no component lost or added.
-spec fn Pool.follows(self, earlier: Pool) -> Bool {
+// Whether no component has been lost or added since `earlier`. This is apart from `follows`, since
+// the prover makes far better use of a claim that asks about no calls.
+spec fn Pool.has_same_components(self, earlier: Pool) -> Bool {
   @limits == earlier.limits
+    and @running.size <= earlier.running.size
     and every name: Text { @has(name) == earlier.has(name) }
-    and @running.size + Pool.finish.calls.size == earlier.running.size
+}
+
+// Whether the outcomes and the output are `earlier`'s, with the events since then applied.
+spec fn Pool.follows(self, earlier: Pool) -> Bool {
+  @running.size + Pool.finish.calls.size == earlier.running.size
     and every name, outcome in @ended {
       earlier.ended.get(name) == outcome or has_ended(name, outcome)
     }
