@@ -11,6 +11,7 @@ import system
 import ./arguments
 import ./bundles { Outcomes }
 import ./cache { Cache, Miss }
+import ./keeper
 import ./log_buffer { LogBuffer }
 import ./manifest { Bundle, Component, Manifest }
 import ./runner
@@ -132,7 +133,7 @@ fn main() -> u8 {
   options = cli.read<Options>("notices") catch e { return cli.report(e) }
 
   // A signal cancels the run, which then needs long enough to stop its scripts and keep notices.
-  time_to_stop = runner.grace + 5s + if options.cache is none { 0s } else { runner.time_to_keep }
+  time_to_stop = runner.grace + 5s + if options.cache is none { 0s } else { keeper.time_to_keep }
   (exit_code, received) = sockets.until_signal([:int, :term, :hup], time_to_stop, () => {
     run(options) catch e {
       match e {

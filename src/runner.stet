@@ -9,7 +9,8 @@ import logging
 import system
 import tasks
 import ./bundles { Outcomes }
-import ./cache { Cache, Lookup, Miss }
+import ./cache { Cache, Miss }
+import ./keeper { Keeper }
 import ./manifest { Component, locate }
 import ./outcomes { Outcome }
 
@@ -21,15 +22,11 @@ pub data Limits { jobs: Jobs, timeout: Duration, max_output_bytes: ByteCount }
 // `reused` has the components whose notices came from the cache, and is none without one.
 pub data Results { ended: Outcomes, reused: Set<Text>? }
 
-// The task was canceled, and the scripts that were running have been stopped. The accepted
-// notices have still been kept.
+// The task was canceled.
 pub data Interrupted {}
 
 // How long a script has to clean up, between SIGTERM and SIGKILL.
 pub const grace = 1s
-
-// How long a run that's been interrupted may spend on keeping the notices that it had accepted.
-pub const time_to_keep = 1m
 
 // How long a script's helpers, such as a `tee`, have to finish after the script itself has exited.
 const linger = 1s
@@ -38,14 +35,13 @@ const linger = 1s
 const max_logged_bytes = 1000
 
 // What a running script has printed so far. None of it is kept once it's over the limit.
-type Output = kept(List<u8>) | too_large
+pub type Output = kept(List<u8>) | too_large
 
-type Pool {
-  limits: Limits,
+pub type Pool {
+  pub readonly limits: Limits,
   processes: Children<Text>,
-  running: Map<Text, Output> = Map(),
-  ended: Outcomes = Map(),
-  misses: List<Miss> = [],  // Each stays until its script has ended and its notice is dealt with.
+  pub readonly running: Map<Text, Output> = Map(),
+  pub readonly ended: Outcomes = Map(),
 }
   claim @running.size <= @limits.jobs
   claim every name, _ in @running { not @ended.has(name) }
@@ -58,11 +54,45 @@ type Pool {
   // Only the scripts' events change the pool. `collect` and `finish` each apply one of those.
   claim every method except [add, collect, finish] { @has_same_components(old self) }
   claim every method except [add, collect, finish] { @follows(old self) }
-  claim every method except [keep] {
-    before Pool.keep(_, miss, notice) { (old self).leads_to(miss.name, notice) }
+
+type Run { pool: Pool, keeper: Keeper }
+  claim every method except [take_turns] { @has_same_components(old self) }
+  claim every method except [take_turns] { @pool.follows(old @pool) }
+  claim every method {
+    before keeper.keep(miss, notice, _) { (old @pool).leads_to(miss.name, notice) }
   }
 
-// The components' paths are absolute, or start from `base`.
+// Gives each component its turn, in order, and returns once every script has ended.
+fn Run.take_turns(edit self, components: Map<Text, Component>, base: Str) {
+  proved require @is_new()
+  claim @pool.fits_events()
+  claim if succeeds { @is_done(components, old self) }
+
+  for component, declared in components {
+    invariant @pool.fits_events()
+    invariant @agrees_with_calls(old self)
+    invariant @has_reached(components, _rest)
+
+    @wait_until_at_most(@pool.limits.jobs - 1)
+    prove @pool.fits_events()
+    if not @keeper.reuse(component, declared, edit @pool) {
+      prove @pool.fits_events()
+      started = @start(component, locate(declared.script, base), declared.filled_args())
+      prove @pool.fits_events()
+      @pool.add(component, started)
+    }
+
+    prove @pool.fits_events()
+
+    // A script may have ended meanwhile, and its notice is kept before the next one starts.
+    @advance(wait_at_most: 0s)
+  }
+
+  @wait_until_at_most(0)
+}
+
+// The components' paths are absolute, or start from `base`. If it's interrupted, the running
+// scripts are stopped, and the accepted notices are still kept.
 pub fn run_all(
   components: Map<Text, Component>,
   base: Str,
@@ -70,19 +100,17 @@ pub fn run_all(
   kept: Cache? = none,
 ) -> Results {
   // No component is started twice, or with any script or arguments but its own.
-  claim before Pool.start(_, component, _, _) { Pool.start(_, component, _, _) never called }
-  claim before Pool.start(_, component, path, args) {
+  claim before Run.start(_, component, _, _) { Run.start(_, component, _, _) never called }
+  claim before Run.start(_, component, path, args) {
     components.get(component) is some(declared)
       and path == locate(declared.script, base)
       and if declared.args is some(own) { args == own.filled } else { args.is_empty() }
   }
 
-  claim never uses exec.start except [Pool.start]
+  claim never uses exec.start except [Run.start]
 
   // This counts the scripts that were really started and seen to end, and not the pool's notes.
-  claim before Pool.start(_, _, _, _) {
-    Pool.start.calls.size - Pool.finish.calls.size < limits.jobs
-  }
+  claim before Run.start(_, _, _, _) { Run.start.calls.size - Pool.finish.calls.size < limits.jobs }
 
   claim before Pool.finish(_, component, _) {
     last Children<Text>.next(_) returned some(:exited(key, _)) and key == component
@@ -90,13 +118,11 @@ pub fn run_all(
 
   // Each script is put under the time limit, by its own name, before the next one starts.
   claim before Children<Text>.add(_, key, _, timeout, _) {
-    last Pool.start(_, component, _, _) returned _
-      and key == component
-      and timeout == limits.timeout
+    last Run.start(_, component, _, _) returned _ and key == component and timeout == limits.timeout
   }
 
-  claim before Pool.start(_, _, _, _) { Pool.start.calls.size == Children<Text>.add.calls.size }
-  claim if succeeds { Pool.start.calls.size == Children<Text>.add.calls.size }
+  claim before Run.start(_, _, _, _) { Run.start.calls.size == Children<Text>.add.calls.size }
+  claim if succeeds { Run.start.calls.size == Children<Text>.add.calls.size }
   claim never uses Children.set_time_limit
 
   // No script is failed for lack of open files while another, which holds some, is still running.
@@ -124,20 +150,20 @@ pub fn run_all(
   }
 
   // A reused notice is the cache's for that same component, whose script is never started.
-  claim before Pool.look_up(_, component, declared, folder) {
+  claim before keeper.look_up(component, declared, folder, _) {
     components.get(component) == declared
       and (declared.version is not none or declared.inputs.size > 0)
       and kept is some(given)
       and identical(folder, given)
-      and Pool.start(_, component, _, _) never called
+      and Run.start(_, component, _, _) never called
   }
 
   claim if succeeds {
     every component: Text {
       if result.is_reused(component) {
         result.ended.get(component) is some(:notice(notice))
-          and was_hit(component, notice)
-          and Pool.start(_, component, _, _) never called
+          and keeper.was_hit(component, notice)
+          and Run.start(_, component, _, _) never called
       }
     }
   }
@@ -145,55 +171,21 @@ pub fn run_all(
   claim if succeeds { (result.reused is none) == (kept is none) }
 
   // All that's ever kept is an accepted notice, for the component whose script printed it.
-  claim before Pool.keep(_, miss, notice) {
+  claim before keeper.keep(miss, notice, _) {
     has_ended(miss.name, :notice(notice)) and notice == printed_by(miss.name)
   }
 
-  claim never uses Cache.look_up except [Pool.look_up]
-  claim never uses Miss.keep except [Pool.keep]
+  claim never uses Cache.look_up except [keeper.look_up]
+  claim never uses Miss.keep except [keeper.keep]
 
-  // The scripts get no input, so they need no room to queue it.
-  var pool = Pool { limits, processes: Children<Text>.new(0) }, reused = Map<Text, List<u8>>()
-  for component, declared in components {
-    invariant pool.limits == limits
-    invariant every name, _ in components { _rest.has(name) or pool.has(name) or reused.has(name) }
-    invariant every name: Text {
-      if pool.has(name) { not _rest.has(name) }
-    }
-
-    invariant Pool.start.calls.size == pool.running.size + Pool.finish.calls.size
-    invariant pool.fits_events()
-    invariant kept is not none or reused.is_empty()
-    invariant every name, notice in reused {
-      was_hit(name, notice) and not _rest.has(name) and not pool.has(name)
-    }
-
-    invariant every name: Text {
-      if Pool.start(_, name, _, _) called { pool.has(name) }
-    }
-
-    pool.wait_until_at_most(limits.jobs - 1)
-    prove pool.fits_events()
-    found = pool.reuse(component, declared, kept)
-    prove pool.fits_events()
-    if take found is some(notice) {
-      reused[component] = notice
-    } else {
-      started = pool.start(component, locate(declared.script, base), declared.filled_args())
-      prove pool.fits_events()
-      pool.add(component, started)
-      prove pool.fits_events()
-    }
-
-    // A script may have ended meanwhile, and its notice is kept before the next one starts.
-    pool.wait(at_most: 0s)
+  var run = Run { pool: Pool.new(limits), keeper: Keeper.new(kept) }
+  run.take_turns(components, base) catch e {
+    run.pool.stop()
+    run.keeper.keep_last_notices(edit run.pool)
+    fail e
   }
 
-  pool.wait_until_at_most(0)
-  prove pool.fits_events()
-  prove every name, _ in components { pool.has(name) or reused.has(name) }
-  prove every name, _ in components { pool.ended.has(name) or reused.has(name) }
-  Results.of(pool.ended, reused, has_cache: kept is not none)
+  Results.of(take run.pool.ended, run.keeper.reused, has_cache: kept is not none)
 }
 
 fn Results.of(take ran: Outcomes, reused: Map<Text, List<u8>>, has_cache: Bool) -> Results {
@@ -220,12 +212,6 @@ spec fn Results.is_reused(self, component: Str) -> Bool {
   @reused is some(names) and names.has(component)
 }
 
-spec fn was_hit(component: Str, notice: [u8]) -> Bool {
-  any Pool.look_up(_, name, _, _) returned lookup {
-    name == component and lookup is :hit(found) and found == notice
-  }
-}
-
 // Whether the component's own process was seen to end, in a way that fits the outcome.
 spec fn has_ended(component: Str, outcome: Outcome) -> Bool {
   any Children<Text>.next(_) returned event {
@@ -248,70 +234,14 @@ spec fn printed_by(component: Str) -> [u8] {
   })
 }
 
-// Returns the component's kept notice, or none if its script has to run.
-fn Pool.reuse(edit self, component: Str, declared: Component, kept: Cache?) -> List<u8>? {
-  claim if succeeds and result is some(notice) { kept is not none and was_hit(component, notice) }
-
-  if not cache.can_keep(declared) { return none }
-  match @look_up(component, declared, try kept) {
-    :hit(notice) => {
-      logging.info("reused", [("component", "{component}")])
-      notice
-    }
-    :miss(miss) => {
-      @misses.push(miss)
-      none
-    }
-  }
-}
-
-fn Pool.look_up(edit self, component: Str, declared: Component, folder: Cache) -> Lookup {
-  claim if succeeds {
-    any Cache.look_up(of, name, as_declared, max_bytes) returned lookup {
-      identical(of, folder)
-        and name == component
-        and as_declared == declared
-        and max_bytes == @limits.max_output_bytes
-        and identical(lookup, result)
-    }
-  }
-
-  max_bytes = @limits.max_output_bytes
-  @watch_during(() => folder.look_up(component, declared, max_bytes)) else fail @stop()
-}
-
-// Keeps the notices of the scripts that have ended, without leaving it for later, when their inputs
-// may have changed. Returns false if it was interrupted, and the rest are then still misses.
-fn Pool.keep_notices(edit self) -> Bool {
-  while @misses.find_where(miss => @ended.has(miss.name)) is some(index) {
-    invariant @has_same_components(old self)
-    invariant @follows(old self)
-
-    miss = copy @misses[index]
-    if @ended[miss.name] is :notice(notice) and not @keep(miss, notice) { return false }
-    _ = @misses.remove(index)
-  }
-
-  true
-}
-
-fn Pool.keep(edit self, miss: Miss, notice: [u8]) -> Bool {
-  claim before Miss.keep(of, bytes) { identical(of, miss) and bytes == notice }
-
-  problem = @watch_during(() => miss.keep(notice)) else return false
-  if problem is some(reason) { log_not_kept(miss.name, reason) }
-  true
-}
-
-fn log_not_kept(component: Str, reason: Str) {
-  logging.warn("not kept", [("component", "{component}"), ("problem", "{reason}")])
-}
+// The scripts get no input, so they need no room to queue it.
+pub fn Pool.new(limits: Limits) -> Pool { Pool { limits, processes: Children<Text>.new(0) } }
 
 // Works on files or starts a script, however slow that is, while the running scripts are still read
-// and timed. Returns none if it was interrupted.
-fn Pool.watch_during<R: Owned>(edit self, work: concurrent fn() -> R) -> R? {
+// and timed.
+pub fn Pool.watch_during<R: Owned>(edit self, work: concurrent fn() -> R) -> R {
   (_, done) = tasks.race(() => @watch(), () => some(cores.without_blocking(work)) catch _ { none })
-  done
+  done else fail Interrupted {}
 }
 
 fn Pool.watch(edit self) {
@@ -326,7 +256,7 @@ fn Pool.watch(edit self) {
 }
 
 // If open files have run short, this tries again each time that another script ends and frees some.
-fn Pool.start(edit self, component: Str, path: Str, args: [Text]) -> exec.StartResult {
+fn Run.start(edit self, component: Str, path: Str, args: [Text]) -> exec.StartResult {
   // Only a start that was refused for that reason is repeated. After some others, as with :busy,
   // the script may have run.
   claim before exec.start(_, _) {
@@ -344,15 +274,15 @@ fn Pool.start(edit self, component: Str, path: Str, args: [Text]) -> exec.StartR
     last exec.start(_, _) returned latest and identical(latest, result)
   }
 
-  claim if succeeds and result is :failed(:too_many) { @running.is_empty() }
+  claim if succeeds and result is :failed(:too_many) { @pool.running.is_empty() }
 
   loop {
     invariant @has_same_components(old self)
-    invariant @follows(old self)
+    invariant @pool.follows(old @pool)
 
     // A script that ends during the attempt may have freed its files too late for it.
-    others = @running.size
-    started = @watch_during(() => try_to_start(path, args)) else fail @stop()
+    others = @pool.running.size
+    started = @pool.watch_during(() => try_to_start(path, args))
     if started is not :failed(:too_many) or others == 0 {
       logging.info("starting", [("component", "{component}"), ("script", "{path}")])
       return started
@@ -389,37 +319,34 @@ fn Pool.add(edit self, component: Str, take started: exec.StartResult) {
   @running[component] = :kept([])
 }
 
-fn Pool.wait_until_at_most(edit self, still_running: Int) {
-  claim if succeeds { @running.size <= still_running }
+fn Run.wait_until_at_most(edit self, still_running: Int) {
+  claim if succeeds { @pool.running.size <= still_running }
 
-  while @running.size > still_running {
+  while @pool.running.size > still_running {
     invariant @has_same_components(old self)
-    invariant @follows(old self)
+    invariant @pool.follows(old @pool)
 
-    @wait(at_most: forever)
+    @advance(wait_at_most: forever)
   }
+}
+
+// Waits for the scripts, and keeps the notices of those that have ended. That isn't left for later,
+// when their inputs may have changed.
+fn Run.advance(edit self, wait_at_most: Duration) {
+  @pool.wait(wait_at_most)
+  @keeper.keep_notices(edit @pool)
 }
 
 // Waits until some script prints or ends. Even with 0s, it handles what has happened so far.
-fn Pool.wait(edit self, at_most: Duration) {
+pub fn Pool.wait(edit self, at_most: Duration) {
   tasks.limit_waits(at_most, () => @processes.wait())
-  if tasks.is_canceled() { fail @stop() }
+  if tasks.is_canceled() { fail Interrupted {} }
   @handle_events()
-  if not @keep_notices() { fail @stop() }
 }
 
-fn Pool.stop(edit self) -> Interrupted {
+pub fn Pool.stop(edit self) {
   @processes.stop_all()
   for component, _ in @running { logging.warn("stopped", [("component", "{component}")]) }
-
-  _ = tasks.uncanceled(time_to_keep, () => @keep_notices())
-  for miss in @misses {
-    if bundles.has_notice(miss.name, @ended) {
-      log_not_kept(miss.name, "the run was stopped, and time ran out")
-    }
-  }
-
-  Interrupted {}
 }
 
 fn Pool.handle_events(edit self) {
