@@ -5,4 +5,4 @@ limits src/main.stet
   may read anything
   may edit $--out, $--cache
   may run anything
-  only src/runner, src/log_buffer may use programs  // The log needs it to open standard error.
+  only src/pool, src/log_buffer may use programs  // The log needs it to open standard error.

@@ -5,7 +5,7 @@ import tasks
 import ./bundles
 import ./cache { Cache, Lookup, Miss }
 import ./manifest { Component }
-import ./runner { Pool }
+import ./pool { Pool }
 
 // How long a run that's been interrupted may spend on keeping the notices that it had accepted.
 pub const time_to_keep = 1m

@@ -14,6 +14,7 @@ import ./cache { Cache, Miss }
 import ./keeper
 import ./log_buffer { LogBuffer }
 import ./manifest { Bundle, Component, Manifest }
+import ./pool
 import ./runner
 import ./stamps { Digests }
 import ./summary { WriteErrors }
@@ -93,7 +94,7 @@ data Options {
   manifest: cli.File,
   out: cli.File,                              // where to write BUNDLE.NOTICE.txt
   timeout: Timeout,                           // the time limit for each script, such as 30s or 5m
-  jobs: runner.Jobs = 4,                      // how many scripts to run at once
+  jobs: pool.Jobs = 4,                        // how many scripts to run at once
   max_output: ByteSize = default_max_output,  // stop a script that prints more than this
   cache: cli.File?,                           // where to keep notices for reuse
 }
@@ -109,7 +110,7 @@ Options is cli.Cli {
 
 type Timeout = Duration where it > 0s, "must be more than 0s"
 
-data ByteSize { bytes: runner.ByteCount }
+data ByteSize { bytes: pool.ByteCount }
 
 const mebibyte = 1 << 20
 const default_max_output = ByteSize { bytes: 64 * mebibyte }
@@ -133,13 +134,13 @@ fn main() -> u8 {
   options = cli.read<Options>("notices") catch e { return cli.report(e) }
 
   // A signal cancels the run, which then needs long enough to stop its scripts and keep notices.
-  time_to_stop = runner.grace + 5s + if options.cache is none { 0s } else { keeper.time_to_keep }
+  time_to_stop = pool.grace + 5s + if options.cache is none { 0s } else { keeper.time_to_keep }
   (exit_code, received) = sockets.until_signal([:int, :term, :hup], time_to_stop, () => {
     run(options) catch e {
       match e {
         manifest.Invalid(invalid) => report(2, "{options.manifest.text()}: {invalid.message}")
         io.Error(error) => report(2, error.unquoted())
-        runner.Interrupted(_) => report(3, "interrupted, so no file was written")
+        pool.Interrupted(_) => report(3, "interrupted, so no file was written")
       }
     }
   })
@@ -169,7 +170,7 @@ fn run(options: Options) -> u8 {
   }
 
   base = options.manifest.setting().parent_folder()
-  limits = runner.Limits {
+  limits = pool.Limits {
     jobs: options.jobs,
     timeout: options.timeout,
     max_output_bytes: options.max_output.bytes,
@@ -200,7 +201,7 @@ fn run(options: Options) -> u8 {
 fn run_scripts(
   components: Map<Text, Component>,
   base: Str,
-  limits: runner.Limits,
+  limits: pool.Limits,
   kept: Cache?,
   edit log: LogBuffer,
 ) -> runner.Results

@@ -2,6 +2,9 @@ import exec { FakeExec, FakeStreams, Script, Scripts }
 import net
 import sim { Sim }
 import system { FakeDisk, FakeLog }
+import tasks
+import ./outcomes { Outcome }
+import ./pool { Interrupted, Jobs }
 
 with Exec, Scripts = FakeExec.new(), Net = FakeStreams.new(), Log = FakeLog.new()
 with Fs, Disk, FileInfo, FileControl = FakeDisk.new()
@@ -93,14 +96,6 @@ test "each start, exit and timeout is logged" {
     `info: starting component="absent" script="./absent"`,
     `warn: not started component="absent" problem="couldn't be started: no such file or folder"`,
   ]
-}
-
-test "the log has the very end of a script's errors, in any encoding" {
-  // This is the last 1,000 bytes of Latin-1 text, or of UTF-8 that's cut inside a character.
-  earlier: List<u8> = each(List.filled(990, u8(0xe9)), concat([[0xa9], "é".repeat(494), " "]))
-  ending = exec.RunResult { status: :exited(1), error: concat([earlier, "no LICENSE"]) }
-  log_ending("a", ending, :failed(:exit_code(1)))
-  expect Log.lines[0].ends_with(`no LICENSE" exit_code=1`)
 }
 
 // A real start takes a millisecond or so, which adds up when `jobs` is in the thousands. A fake one
