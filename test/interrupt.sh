@@ -1,30 +1,15 @@
 #!/bin/sh
-# Sends SIGTERM to the built program, $PROGRAM, while a real script is running.
-set -eu
+# SIGTERM while a real script is running.
+. "$(dirname "$0")/helpers.sh"
 
-cat > notice <<'END'
-#!/bin/sh
-trap 'touch cleaned; exit 0' TERM
-echo half
-sleep 60 &
-touch started
-wait
-END
-chmod +x notice
-echo '{"components": {"a": "notice"}, "bundles": {"x": ["a"]}}' > bundles.json
-
-"$PROGRAM" bundles.json --out out --timeout 30s 2> log &
-pid=$!
-for _ in $(seq 300); do test -e started && test -s log || sleep 0.1; done
-cp log log_so_far
-kill -TERM "$pid"
-code=0
-wait "$pid" || code=$?
-
-test "$code" = 143
-test -e cleaned
-test -z "$(ls -A out)"
+script notice "trap 'touch cleaned; exit 0' TERM" 'echo half' 'sleep 60 &' 'touch started' 'wait'
+manifest '"a": "notice"' '"x": ["a"]'
+start_run --timeout 30s
+wait_until 30 test -e started
 
 # The log is written as the run goes, and says which scripts were stopped.
-grep -q '"msg":"starting","component":"a"' log_so_far
+wait_until 30 grep -q '"msg":"starting","component":"a"' log
+interrupt_run
 grep -q '"msg":"stopped","component":"a"' log
+test -e cleaned
+test -z "$(ls -A out)"

@@ -1,23 +1,15 @@
 #!/bin/sh
-# Runs the built program, $PROGRAM, on many real scripts and on a notice far larger than a pipe.
-set -eu
+# Many real scripts, and a notice far larger than a pipe.
+. "$(dirname "$0")/helpers.sh"
 
 count=2000
-printf '#!/bin/sh\necho notice\necho ran >> runs\n' > small
-printf '#!/bin/sh\nhead -c 1000000 /dev/zero >&2\nseq 3000000\n' > big
-chmod +x small big
+script small 'echo notice' 'echo ran >> runs'
+script big 'head -c 1000000 /dev/zero >&2' 'seq 3000000'
+components=$(numbered "$count" '"small"')
 
-components=$(seq -f '"c%g": "small"' -s , "$count")
-forward=$(seq -f '"c%g"' -s , "$count")
-backward=$(seq -f '"c%g"' -s , "$count" -1 1)
-cat > bundles.json <<END
-{
-  "components": {"big": "big", $components},
-  "bundles": {"forward": [$forward], "backward": [$backward], "big": ["big"]}
-}
-END
-
-"$PROGRAM" bundles.json --out out --timeout 60s --jobs 32 > summary 2> log
+manifest "\"big\": \"big\", $components" \
+  "\"forward\": [$(names "$count")], \"backward\": [$(names "$count" -1 1)], \"big\": [\"big\"]"
+expect_exit 0 --timeout 60s --jobs 32
 
 test "$(wc -l < runs)" -eq "$count"
 seq -f '==== c%g ====' "$count" > expected
@@ -27,11 +19,7 @@ seq 3000000 > expected
 tail -n +4 out/big.NOTICE.txt | cmp - expected
 
 # With room for every script at once, the first one is still read while the others are being started.
-printf '#!/bin/sh\nseq 100000\n' > first
-chmod +x first
-cat > wide.json <<END
-{"components": {"first": "first", $components}, "bundles": {"wide": ["first", $forward]}}
-END
-
-"$PROGRAM" wide.json --out out --timeout 60s --jobs 9999 > summary 2> log
-sed "/\"starting\",\"component\":\"c$count\"/q" log | grep -q '"exited","component":"first"'
+script first 'seq 100000'
+manifest "\"first\": \"first\", $components" "\"wide\": [\"first\", $(names "$count")]"
+expect_exit 0 --timeout 60s --jobs 9999
+expect_ended_before first "c$count"

@@ -1,26 +1,15 @@
 #!/bin/sh
-# Runs the built program, $PROGRAM, on real scripts that print too much, or just not.
-set -eu
+# Real scripts that print too much, or just not.
+. "$(dirname "$0")/helpers.sh"
 
-printf '#!/bin/sh\nexec yes\n' > endless
-printf '#!/bin/sh\nexec uname\n' > short
-printf '#!/bin/sh\nyes | head -c 67108864\n' > fits
-printf '#!/bin/sh\nyes | head -c 67108865\n' > over
-chmod +x endless short fits over
-
-# expect_incomplete MANIFEST OPTION... reads the summary to expect from its input.
-expect_incomplete() {
-  echo "$1" > bundles.json
-  shift
-  code=0
-  "$PROGRAM" bundles.json --out out "$@" > summary 2> log || code=$?
-  diff - summary
-  test "$code" = 1
-}
+script endless 'exec yes'
+script short 'exec uname'
+script fits 'yes | head -c 67108864'
+script over 'yes | head -c 67108865'
 
 # This comes first, since without a limit the later cases would use up the memory.
-sizes='{"components": {"fits": "fits", "over": "over"}, "bundles": {"x": ["fits"], "y": ["over"]}}'
-expect_incomplete "$sizes" --timeout 60s <<END
+manifest '"fits": "fits", "over": "over"' '"x": ["fits"], "y": ["over"]'
+expect_run 1 --timeout 60s <<END
 Complete bundles: 1 of 2
   x: complete
   y: INCOMPLETE, missing over
@@ -36,12 +25,11 @@ MISSING: its script printed more than --max-output allows
 END
 
 # The option can raise the limit.
-"$PROGRAM" bundles.json --out out --timeout 60s --max-output 67108865 > summary 2> log
+expect_exit 0 --timeout 60s --max-output 67108865
 
-expect_incomplete '{
-  "components": {"runaway": "endless", "zlib": "short"},
-  "bundles": {"desktop": ["zlib", "runaway"], "server": ["zlib"], "mobile": ["runaway"]}
-}' --timeout 20s <<END
+manifest '"runaway": "endless", "zlib": "short"' \
+  '"desktop": ["zlib", "runaway"], "server": ["zlib"], "mobile": ["runaway"]'
+expect_run 1 --timeout 20s <<END
 Complete bundles: 1 of 3
   desktop: INCOMPLETE, missing runaway
   server: complete
@@ -50,10 +38,8 @@ Failed extractors: 1 of 2
   runaway: printed more than --max-output allows
 END
 
-expect_incomplete '{
-  "components": {"a": "endless", "b": "endless", "zlib": "short"},
-  "bundles": {"first": ["a", "b"], "last": ["zlib"]}
-}' --timeout 20s --jobs 1 <<END
+manifest '"a": "endless", "b": "endless", "zlib": "short"' '"first": ["a", "b"], "last": ["zlib"]'
+expect_run 1 --timeout 20s --jobs 1 <<END
 Complete bundles: 1 of 2
   first: INCOMPLETE, missing a, b
   last: complete
@@ -62,10 +48,8 @@ Failed extractors: 2 of 3
   b: printed more than --max-output allows
 END
 
-expect_incomplete '{
-  "components": {"runaway": "endless", "zlib": "short"},
-  "bundles": {"desktop": ["runaway"], "server": ["zlib"]}
-}' --timeout 20s --max-output 100M <<END
+manifest '"runaway": "endless", "zlib": "short"' '"desktop": ["runaway"], "server": ["zlib"]'
+expect_run 1 --timeout 20s --max-output 100M <<END
 Complete bundles: 1 of 2
   desktop: INCOMPLETE, missing runaway
   server: complete
@@ -73,8 +57,8 @@ Failed extractors: 1 of 2
   runaway: printed more than --max-output allows
 END
 
-expect_incomplete '{"components": {"zlib": "short"}, "bundles": {"server": ["zlib"]}}' \
-  --timeout 20s --max-output 2 <<END
+manifest '"zlib": "short"' '"server": ["zlib"]'
+expect_run 1 --timeout 20s --max-output 2 <<END
 Complete bundles: 0 of 1
   server: INCOMPLETE, missing zlib
 Failed extractors: 1 of 1

@@ -1,16 +1,19 @@
 #!/bin/sh
-# Runs the built program, $PROGRAM, while one script is slow to open, as on a network disk.
-set -eu
+# One script is slow to open, as on a network disk.
+. "$(dirname "$0")/helpers.sh"
 
-printf '#!/bin/sh\nsleep 0.2\nseq 100000\n' > healthy
-printf '#!/bin/sh\nsleep 4\ntouch overran\necho late\n' > over
-printf '#!/bin/sh\necho ok\n' > slow
-chmod +x healthy over slow
-cat > m.json <<END
-{
-  "components": {"healthy": "healthy", "over": "over", "slow": "slow"},
-  "bundles": {"healthy": ["healthy"], "over": ["over"], "slow": ["slow"]}
-}
+script healthy 'sleep 0.2' 'seq 100000'
+script over 'sleep 4' 'touch overran' 'echo late'
+script slow 'echo ok'
+manifest '"healthy": "healthy", "over": "over", "slow": "slow"' \
+  '"healthy": ["healthy"], "over": ["over"], "slow": ["slow"]'
+cat > right_verdicts <<END
+Complete bundles: 2 of 3
+  healthy: complete
+  over: INCOMPLETE, missing over
+  slow: complete
+Failed extractors: 1 of 3
+  over: hung, and was stopped at the time limit
 END
 
 # stall FILE makes any opening of that file wait, for the next 6 seconds.
@@ -23,44 +26,31 @@ fcntl.fcntl(held, fcntl.F_SETLEASE, fcntl.F_WRLCK)
 open("stalled", "w").close()
 time.sleep(6)' "$1" &
   holder=$!
-  for _ in $(seq 100); do test -e stalled && return || sleep 0.1; done
+  if wait_until 10 test -e stalled; then return; fi
   echo "it needs python3, and a disk that has file leases" > "$SKIP_FILE"
   exit 0
 }
 
-expect_right_verdicts() {
-  code=0
-  "$PROGRAM" m.json --out out --timeout 1s > summary 2> log || code=$?
+# Waits for the stall to end, by when `over` would have finished if it hadn't been stopped.
+expect_no_overrun() {
   wait "$holder"
-  diff - summary <<END
-Complete bundles: 2 of 3
-  healthy: complete
-  over: INCOMPLETE, missing over
-  slow: complete
-Failed extractors: 1 of 3
-  over: hung, and was stopped at the time limit
-END
-  test "$code" = 1
   test ! -e overran
 }
 
 stall slow
-expect_right_verdicts
+expect_run 1 --timeout 1s < right_verdicts
+expect_no_overrun
 
-# A signal doesn't have to wait for the slow one either, so `over` is stopped in time.
+# A signal doesn't have to wait for the slow one either.
 stall slow
-"$PROGRAM" m.json --out out --timeout 60s > summary 2> log &
-pid=$!
+start_run --timeout 60s
 sleep 2.2
-kill -TERM "$pid"
-code=0
-wait "$pid" || code=$?
-wait "$holder"
-test "$code" = 143
-test ! -e overran
+interrupt_run
+expect_no_overrun
 
 # This time it's the script's interpreter that's slow to open.
 cp /bin/sh sh
 printf '#!%s/sh\necho ok\n' "$PWD" > slow
 stall sh
-expect_right_verdicts
+expect_run 1 --timeout 1s < right_verdicts
+expect_no_overrun
