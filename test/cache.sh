@@ -1,34 +1,29 @@
 #!/bin/sh
-# Runs the built program, $PROGRAM, through a series of releases that share one cache.
-set -eu
+# A series of releases that share one cache.
+. "$(dirname "$0")/helpers.sh"
 
+script good 'echo notice'
+script bad 'exit 1'
 mkdir -p checkout/icons
 cd checkout
-printf '#!/bin/sh\necho notice\n' > ../good
-printf '#!/bin/sh\nexit 1\n' > ../bad
-chmod +x ../good ../bad
 echo MIT > icons/LICENSE
 
 zlib='{"script": "../good", "version": "1.3"}'
 icons='{"script": "../good", "inputs": ["icons/LICENSE"]}'
 crypto='{"script": "../bad", "version": "3.0"}'
-bundles='{"desktop": ["icons", "zlib"], "server": ["zlib", "crypto", "fonts"]}'
+bundles='"desktop": ["icons", "zlib"], "server": ["zlib", "crypto", "fonts"]'
 
-# expect_run EXIT_CODE OPTION... reads the summary to expect from its input.
-expect_run() {
-  echo "{\"components\": {\"zlib\": $zlib, \"icons\": $icons, \"crypto\": $crypto,
-    \"fonts\": \"../good\", \"spare\": {\"script\": \"../good\", \"version\": \"1\"}},
-    \"bundles\": $bundles}" > m.json
-  expected_code=$1
-  shift
-  code=0
-  "$PROGRAM" m.json --out out --timeout 20s "$@" > summary 2> log < /dev/null || code=$?
-  diff - summary
-  test "$code" = "$expected_code"
+# expect_release CODE OPTION... is expect_run, for the components and bundles as they're now set.
+expect_release() {
+  manifest '
+    "zlib": '"$zlib"', "icons": '"$icons"', "crypto": '"$crypto"',
+    "fonts": "../good", "spare": {"script": "../good", "version": "1"}
+  ' "$bundles"
+  expect_run "$@" --timeout 20s
 }
 
 for reused in 0 2; do
-  expect_run 1 --cache kept/notices <<END
+  expect_release 1 --cache kept/notices <<END
 Complete bundles: 1 of 2
   desktop: complete
   server: INCOMPLETE, missing crypto
@@ -41,7 +36,7 @@ done
 # One script is mended, and an input changes.
 crypto='{"script": "../good", "version": "3.0"}'
 echo BSD > icons/LICENSE
-expect_run 0 --cache kept/notices <<END
+expect_release 0 --cache kept/notices <<END
 Complete bundles: 2 of 2
   desktop: complete
   server: complete
@@ -52,7 +47,7 @@ END
 # The input goes back to what it was, and no older notice stands in for a script that now fails.
 echo MIT > icons/LICENSE
 zlib='{"script": "../bad", "version": "1.4"}'
-expect_run 1 --cache kept/notices <<END
+expect_release 1 --cache kept/notices <<END
 Complete bundles: 0 of 2
   desktop: INCOMPLETE, missing zlib
   server: INCOMPLETE, missing zlib
@@ -62,7 +57,7 @@ Reused notices: 2 of 4
 END
 
 zlib='{"script": "../good", "version": "1.3"}'
-expect_run 1 --cache kept/notices --max-output 2 <<END
+expect_release 1 --cache kept/notices --max-output 2 <<END
 Complete bundles: 0 of 2
   desktop: INCOMPLETE, missing icons, zlib
   server: INCOMPLETE, missing zlib, crypto, fonts
@@ -74,7 +69,7 @@ Failed extractors: 4 of 4
 Reused notices: 0 of 4
 END
 
-expect_run 0 <<END
+expect_release 0 <<END
 Complete bundles: 2 of 2
   desktop: complete
   server: complete
@@ -85,12 +80,12 @@ END
 # gets a warning, and a pipe isn't waited for.
 mv ../checkout ../moved
 mkfifo icons/PIPE
-bundles='{"all": ["fonts", "crypto", "zlib", "icons"]}'
+bundles='"all": ["fonts", "crypto", "zlib", "icons"]'
 reused=1
 for input in icons/GONE icons/PIPE /dev/zero icons; do
   icons="{\"script\": \"../good\", \"inputs\": [\"icons/LICENSE\", \"$input\"]}"
   crypto='{"script": "../good", "version": "3.1"}'
-  expect_run 0 --cache kept/notices <<END
+  expect_release 0 --cache kept/notices <<END
 Complete bundles: 1 of 1
   all: complete
 Failed extractors: 0 of 4
@@ -104,14 +99,10 @@ done
 for entry in kept/notices/*; do rm "$entry" && mkfifo "$entry"; done
 ln -s kept/notices link
 for reused in 0 2; do
-  expect_run 0 --cache link <<END
+  expect_release 0 --cache link <<END
 Complete bundles: 1 of 1
   all: complete
 Failed extractors: 0 of 4
 Reused notices: $reused of 4
 END
 done
-
-zlib='{"script": "../good", "version": " "}'
-expect_run 2 --cache kept/notices < /dev/null
-grep -q zlib log

@@ -1,40 +1,30 @@
 #!/bin/sh
-# Checks that the built program, $PROGRAM, passes the longest arguments that the system takes, and
-# refuses longer ones before any script starts.
-set -eu
+# The longest arguments that the system takes are passed, and longer ones are refused.
+. "$(dirname "$0")/helpers.sh"
 
-printf '#!/bin/sh\ntouch started\necho $# ${#1}\n' > measure
-chmod +x measure
+script measure 'touch started' 'echo $# ${#1}'
 
-# run COUNT SIZE passes COUNT arguments of SIZE bytes each, and sets $code.
-run() {
+# with_args COUNT SIZE gives a component that many arguments, of SIZE bytes each.
+with_args() {
   version=$(printf "%0$2d" 0)
   args=$(yes '"{version}"' | head -n "$1" | paste -s -d ,)
-  cat > m.json <<END
-{
-  "components": {
+  manifest '
     "first": "measure",
-    "long": {"script": "measure", "version": "$version", "args": [$args]}
-  },
-  "bundles": {"x": ["first", "long"]}
-}
-END
+    "long": {"script": "measure", "version": "'"$version"'", "args": ['"$args"']}
+  ' '"x": ["first", "long"]'
   rm -f started
-  code=0
-  "$PROGRAM" m.json --out out --timeout 60s > summary 2> log || code=$?
 }
 
 passes() {
-  run "$1" "$2"
-  test "$code" = 0
+  with_args "$1" "$2"
+  expect_exit 0 --timeout 60s
   test "$(tail -n 1 out/x.NOTICE.txt)" = "$1 $2"
 }
 
 is_refused() {
-  run "$1" "$2"
-  test "$code" = 2
+  with_args "$1" "$2"
+  expect_refusal 'component "long" .* too long to pass'
   test ! -e started
-  grep -q 'component "long" .* too long to pass' log
 }
 
 # The room is a quarter of the stack's limit. The environment needs some of it too.
