@@ -33,3 +33,36 @@ Failed extractors: 1 of 4
 Reused notices: 2 of 4
 END
 expect_notices desktop MIT 'zlib 1.3' "$(uname)"
+
+# When a bundle is renamed, only the script that's told its name is run again.
+rm -r kept out
+components='
+  "zlib": {"script": "/bin/echo", "args": ["{component}", "{version}"], "version": "1.3"},
+  "icons": {"script": "/bin/echo", "args": ["for {bundle}"], "version": "2.0"}
+'
+manifest "$components" '"desktop": ["icons", "zlib"]'
+expect_run 0 --timeout 5s --cache kept <<END
+Complete bundles: 1 of 1
+  desktop: complete
+Failed extractors: 0 of 2
+Reused notices: 0 of 2
+END
+cp out/desktop.NOTICE.txt earlier
+
+manifest "$components" '"laptop": ["icons", "zlib"]'
+expect_run 0 --timeout 5s --cache kept <<END
+Complete bundles: 1 of 1
+  laptop: complete
+Failed extractors: 0 of 2
+Reused notices: 1 of 2
+END
+diff - out/laptop.NOTICE.txt <<END
+COMPLETE license notices for laptop
+
+==== icons ====
+for laptop
+
+==== zlib ====
+zlib 1.3
+END
+cmp earlier out/desktop.NOTICE.txt

@@ -72,3 +72,38 @@ Complete bundles: 1 of 2
 Failed extractors: 1 of 3
   gone: couldn't be started: no such file or folder
 END
+
+# Failures are listed in the order that the bundles first name them.
+manifest '
+  "zlib": {"script": "/bin/sh", "args": ["-c", "echo half; sleep 30"]},
+  "icons": {"script": "/bin/echo", "args": ["MIT"]},
+  "crypto": {"script": "/bin/sh", "args": ["-c", "echo half; kill -KILL $$"]},
+  "fonts": {"script": "/bin/echo", "args": [" "]}
+' '"desktop": ["icons", "zlib"], "server": ["fonts", "crypto", "zlib"], "mobile": ["icons"]'
+expect_run 1 --timeout 2s <<END
+Complete bundles: 1 of 3
+  desktop: INCOMPLETE, missing zlib
+  server: INCOMPLETE, missing fonts, crypto, zlib
+  mobile: complete
+Failed extractors: 3 of 4
+  zlib: hung, and was stopped at the time limit
+  fonts: printed nothing
+  crypto: crashed with signal 9
+END
+
+# A helper that ends in time is fine, but a daemon isn't, and nor is a script that isn't executable.
+script project/notice.sh 'echo MIT'
+chmod -x project/notice.sh
+manifest '
+  "daemon": {"script": "/bin/sh", "args": ["-c", "echo half; sleep 30 &"]},
+  "helper": {"script": "/bin/sh", "args": ["-c", "(sleep 0.1; echo MIT) &"]},
+  "plain": "notice.sh"
+' '"desktop": ["helper"], "server": ["daemon", "helper", "plain"]'
+expect_run 1 --timeout 5s <<END
+Complete bundles: 1 of 2
+  desktop: complete
+  server: INCOMPLETE, missing daemon, plain
+Failed extractors: 2 of 3
+  daemon: left a process running, so its output may be cut short
+  plain: couldn't be started: access is denied
+END

@@ -1,5 +1,5 @@
 #!/bin/sh
-# Manifests that are refused before any script starts.
+# Manifests and folders that are refused before any script starts.
 . "$(dirname "$0")/helpers.sh"
 
 # with_zlib MEMBERS declares zlib so, after a component that has nothing wrong with it.
@@ -24,3 +24,19 @@ done
 # A name is shown without its escapes.
 manifest '"caf\u00e9": {"script": "/bin/echo", "args": "x"}' '"all": ["caf\u00e9"]'
 expect_refusal '^notices: m\.json: "components\.café\.args": must be a list$'
+
+# One run of a script can't be told two bundles.
+manifest '"zlib": {"script": "/bin/echo", "args": ["for {bundle}"]}' \
+  '"desktop": ["zlib"], "server": ["zlib"]'
+expect_refusal several
+
+# These two would share a file on some disks.
+manifest '"zlib": {"script": "/bin/echo", "args": ["Zlib"]}' '"desktop": ["zlib"], "Desktop": ["zlib"]'
+expect_refusal Desktop
+
+# An output folder can't end in "/.".
+one_bundle 1 '"/bin/uname"'
+code=0
+"$PROGRAM" m.json --out out/. --timeout 20s > summary 2> log || code=$?
+test "$code" = 2
+expect_count 0 starting log
