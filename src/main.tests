@@ -3,6 +3,7 @@ import exec { Script }
 import json
 import unix
 import server/scenarios { CommandResult, read_file, run_command, start_command, wait, write_file }
+import ./helpers { FewJobs, Seconds, manifest_text, prints }
 
 with scenarios
 
@@ -15,7 +16,9 @@ const example = """
 
 const command = "bundles.json --out out --timeout 1m"
 
-fn prints(text: Str, after: Duration) -> Script { Script { steps: [:sleep(after), :stdout(text)] } }
+fn write_manifest(components: Str, bundles: Str) {
+  write_file("bundles.json", manifest_text(components, bundles))
+}
 
 // Runs a test's commands on a machine that has the example, whose scripts end in the order b, c, a.
 fn with_example(scene: fn()) {
@@ -80,11 +83,7 @@ test "files of other names are left alone" {
 
 test "two components that name the same script each run it once" {
   with_example(() => {
-    components = `{"x": "a.sh", "y": "a.sh"}`
-    write_file(
-      "bundles.json",
-      "\{\"components\": {components}, \"bundles\": \{\"app\": [\"y\", \"x\"]}}",
-    )
+    write_manifest(`{"x": "a.sh", "y": "a.sh"}`, `{"app": ["y", "x"]}`)
     expect run_command(command).exit_code == 0
     expect Exec.calls == [["./a.sh"], ["./a.sh"]]
   })
@@ -201,8 +200,7 @@ fn install_one_bundle(scripts: [Script]) {
     Exec.register("./s{index}", script)
   }
 
-  bundles = "\{\"all\": {json.encode(components.keys())}}"
-  write_file("bundles.json", "\{\"components\": {json.encode(components)}, \"bundles\": {bundles}}")
+  write_manifest(json.encode(components), "\{\"all\": {json.encode(components.keys())}}")
 }
 
 test "exactly as many scripts run at once as --jobs says, and 4 without it" {
@@ -376,9 +374,7 @@ test "one failure makes a large bundle incomplete, wherever it is" {
 
 type Name = a | b | c | d  // With only four, bundles often share a component.
 type Behavior = prints | prints_blank | crashes | hangs | is_missing
-type Seconds = Int where 0 <= it <= 9
 data Extractor { behavior: Behavior, delay: Seconds }
-type FewJobs = Int where 1 <= it <= 5
 type FewBundles = List<List<Name>> where it.size <= 4
 
 // Puts the generated bundles in bundles.json and registers their scripts. A bundle can't be empty
@@ -390,8 +386,7 @@ fn install(generated: FewBundles, extractors: [Extractor; 4]) -> List<List<Text>
 
   var by_name = Map<Text, List<Text>>()
   for index, names in lists { by_name["n{index}"] = names }
-  components = `{"a": "a", "b": "b", "c": "c", "d": "d"}`
-  write_file("bundles.json", "\{\"components\": {components}, \"bundles\": {json.encode(by_name)}}")
+  write_manifest(`{"a": "a", "b": "b", "c": "c", "d": "d"}`, json.encode(by_name))
 
   Exec.only_scripts = true
   for name in Name.all {
@@ -812,10 +807,7 @@ test "a series of releases matches a model that remembers each accepted notice" 
         sections.add("\n==== {name} ====\n{body}\n")
       }
 
-      write_file(
-        "bundles.json",
-        "\{\"components\": {json.encode(components)}, \"bundles\": \{\"x\": [\"b\", \"a\"]}}",
-      )
+      write_manifest(json.encode(components), `{"x": ["b", "a"]}`)
       starts = Exec.calls.size
       result = run_command(
         "{cached_command} -j {jobs} --max-output {if release.has_small_limit { 10 } else { 99 }}"
@@ -827,10 +819,6 @@ test "a series of releases matches a model that remembers each accepted notice" 
       expect result.exit_code == if is_complete { 0 } else { 1 }
     }
   })
-}
-
-fn write_manifest(components: Str, bundles: Str) {
-  write_file("bundles.json", "\{\"components\": {components}, \"bundles\": {bundles}}")
 }
 
 const sharing_a_script = """

@@ -1,3 +1,5 @@
+import ./helpers { manifest_text }
+
 const example = """
   \{
     "components": \{"a": "a.sh", "b": \{"script": "team/b.sh", "inputs": ["x"]}, "unused": "u.sh"},
@@ -6,7 +8,7 @@ const example = """
   """
 
 fn refusal(components: Str, bundles: Str) -> Text {
-  _ = parse("\{\"components\": {components}, \"bundles\": {bundles}}") catch e { return e.message }
+  _ = parse(manifest_text(components, bundles)) catch e { return e.message }
   "accepted"
 }
 
@@ -22,9 +24,7 @@ test "a shared component has one script to run, and an unused one has none" {
 }
 
 fn declared_as(declaration: Str) -> Component {
-  parse(
-    "\{\"components\": \{\"a\": {declaration}}, \"bundles\": \{\"x\": [\"a\"]}}"
-  ).components["a"]
+  parse(manifest_text("\{\"a\": {declaration}}", `{"x": ["a"]}`)).components["a"]
 }
 
 test "a component may be an object, in which only the script is required" {

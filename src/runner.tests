@@ -1,8 +1,9 @@
 import exec { FakeExec, FakeStreams, Script, Scripts }
 import net
-import sim { Sim }
+import sim
 import system { FakeDisk, FakeLog }
 import tasks
+import ./helpers { FewJobs, Seconds, prints }
 import ./outcomes { Outcome }
 import ./pool { Interrupted, Jobs }
 
@@ -15,8 +16,6 @@ fn run_named(names: [Text], jobs: Jobs = 4, timeout: Duration = 1m) -> Outcomes 
   run_all(Map.of(names, name => (copy name, Component { script: name })), ".", limits).ended
 }
 
-fn prints_after(delay: Duration) -> Script { Script { steps: [:sleep(delay), :stdout("MIT")] } }
-
 test "scripts that print at the same time each get their own output, without their errors" {
   Exec.register("./a", Script { steps: [:stdout("a1"), :sleep(2s), :stderr("hm"), :stdout("a2")] })
   Exec.register("./b", Script { steps: [:sleep(1s), :stdout("b1"), :sleep(2s), :stdout("b2")] })
@@ -27,28 +26,28 @@ test "scripts that print at the same time each get their own output, without the
 test "as many scripts run at once as are allowed, and no more" {
   (jobs, seconds) = each((1, 40), (2, 20), (3, 20), (4, 10), (99, 10))
   names: List<Text> = ["a", "b", "c", "d"]
-  for name in names { Exec.register("./{name}", prints_after(10s)) }
+  for name in names { Exec.register("./{name}", prints("MIT", after: 10s)) }
   began = Clock.monotonic()
   _ = run_named(names, jobs)
   expect (Clock.monotonic() - began).seconds() == seconds
 }
 
 test "a slow script doesn't hold up the other slots" {
-  Exec.register("./slow", prints_after(30s))
-  for name in ["a", "b", "c"] { Exec.register("./{name}", prints_after(10s)) }
+  Exec.register("./slow", prints("MIT", after: 30s))
+  for name in ["a", "b", "c"] { Exec.register("./{name}", prints("MIT", after: 10s)) }
   began = Clock.monotonic()
   _ = run_named(["slow", "a", "b", "c"], jobs: 2)
   expect (Clock.monotonic() - began).seconds() == 30
 }
 
 test "the time limit counts from a script's own start" {
-  for name in ["a", "b"] { Exec.register("./{name}", prints_after(9s)) }
+  for name in ["a", "b"] { Exec.register("./{name}", prints("MIT", after: 9s)) }
   expect run_named(["a", "b"], jobs: 1, timeout: 10s)["b"] is :notice(_)
 }
 
 test "a script that hangs and ignores SIGTERM is killed, and the next one runs" {
   Exec.register("./a", Script { steps: [:stdout("half"), :sleep(24h)], ignores_signals: true })
-  Exec.register("./b", prints_after(0s))
+  Exec.register("./b", prints("MIT", after: 0s))
   began = Clock.monotonic()
   ended = run_named(["a", "b"], jobs: 1, timeout: 10s)
   expect ended["a"] == :failed(:timed_out) and ended["b"] is :notice(_)
@@ -56,7 +55,7 @@ test "a script that hangs and ignores SIGTERM is killed, and the next one runs" 
 }
 
 test "with no other script running, one that's refused for lack of open files fails at once" {
-  Exec.register("./b", prints_after(0s))
+  Exec.register("./b", prints("MIT", after: 0s))
   Exec.spawn.answer_next(:failed(:too_many))
   _ = run_named(["a", "b"])
   expect Log.lines == [
@@ -69,22 +68,22 @@ test "with no other script running, one that's refused for lack of open files fa
 
 test "a script runs in its own folder" {
   (script, folder) = each(("x", "conf/"), ("../team/x", "conf/../team/"), ("/x", "/"))
-  Exec.register("./x", prints_after(0s))
+  Exec.register("./x", prints("MIT", after: 0s))
   limits = Limits { jobs: 1, timeout: 1s, max_output_bytes: 100 }
   _ = run_all(Map.of_pairs([("a", Component { script })]), "conf", limits)
   expect Exec.start_settings[0].folder?.display() == folder
 }
 
 test "a cancel stops the running scripts, and starts no more" {
-  for name in ["a", "b"] { Exec.register("./{name}", prints_after(10s)) }
+  for name in ["a", "b"] { Exec.register("./{name}", prints("MIT", after: 10s)) }
   expect tasks.limit_waits(1s, () => run_named(["a", "b"], jobs: 1)) fails Interrupted {}
   expect Exec.calls == [["./a"]] and Exec.signals.has(:term)
 }
 
 test "each start, exit and timeout is logged" {
-  Exec.register("./good", prints_after(1s))
+  Exec.register("./good", prints("MIT", after: 1s))
   Exec.register("./bad", Script { code: 3, steps: [:stderr("no LICENSE")] })
-  Exec.register("./slow", prints_after(1h))
+  Exec.register("./slow", prints("MIT", after: 1h))
   _ = run_named(["good", "bad", "slow", "absent"], jobs: 1)
   expect Log.lines == [
     `info: starting component="good" script="./good"`,
@@ -96,51 +95,6 @@ test "each start, exit and timeout is logged" {
     `info: starting component="absent" script="./absent"`,
     `warn: not started component="absent" problem="couldn't be started: no such file or folder"`,
   ]
-}
-
-// A real start takes a millisecond or so, which adds up when `jobs` is in the thousands. A fake one
-// takes no time, so this makes its line in the log take a second.
-type SlowStarts {}
-
-SlowStarts is Log {
-  fn record(self, record: system.LogRecord) {
-    if "{record.message}" == "starting" { Sim.delay(1000) }
-  }
-
-  forward line, is_enabled
-}
-
-// Runs "./first" with a time limit of 5s, and then spends 20s on starting other scripts.
-fn outcome_among_slow_starts(first: Script) -> Outcome {
-  // Otherwise a fake needs 2ms to answer, so a wait of 0s never sees anything.
-  sim.set_max_delay(0ms)
-  Exec.register("./first", first)
-  var names: List<Text> = ["first"]
-  for index in 0..20 {
-    names.push("other{index}")
-    Exec.register("./other{index}", prints_after(0s))
-  }
-
-  ended = with Log = SlowStarts {} { run_named(names, jobs: 99, timeout: 5s) }
-  ended["first"]
-}
-
-test "the time limit holds while other scripts are still being started" {
-  expect outcome_among_slow_starts(prints_after(10s)) == :failed(:timed_out)
-}
-
-test "output is read while other scripts are still being started" {
-  long = "x".repeat(200_000)  // This is more than a pipe holds.
-  expect outcome_among_slow_starts(Script { steps: [:stdout(long)] }) is :notice(notice)
-    and notice.size == long.size
-}
-
-test "a cancel is noticed while scripts are still being started" {
-  expect tasks.limit_waits(
-    3500ms,
-    () => outcome_among_slow_starts(prints_after(1h)),
-  ) fails Interrupted {}
-  expect Exec.calls.size <= 4 and Exec.signals.has(:term)
 }
 
 // Starting each of these programs takes this long, as on a busy machine or a slow disk.
@@ -167,23 +121,39 @@ SlowExec is Exec {
   forward from_file_at_end, sandbox_replacement
 }
 
-test "a long notice is read as fast as it's printed, however slowly the others start" {
+// Runs "./first" with a time limit of 5s, and then spends 20s on starting other scripts.
+fn outcome_among_slow_starts(first: Script) -> Outcome {
+  // Otherwise a fake needs 2ms to answer, so a wait of 0s never sees anything.
   sim.set_max_delay(0ms)
-  long = "x".repeat(1_000_000)
-  Exec.register("./long", Script { steps: [:stdout(long)] })
-  var names: List<Text> = ["long"], delays = Map<Text, Duration>()
+  Exec.register("./first", first)
+  var names: List<Text> = ["first"], delays = Map<Text, Duration>()
   for index in 0..20 {
     names.push("other{index}")
     delays["./other{index}"] = 1s
-    Exec.register("./other{index}", prints_after(0s))
+    Exec.register("./other{index}", prints("MIT", after: 0s))
   }
 
   ended = with Exec = SlowExec { delays } { run_named(names, jobs: 99, timeout: 5s) }
-  expect ended["long"] is :notice(notice) and notice.size == long.size
+  ended["first"]
 }
 
-type Seconds = Int where 0 <= it <= 9
-type FewJobs = Int where 1 <= it <= 5
+test "the time limit holds while other scripts are still being started" {
+  expect outcome_among_slow_starts(prints("MIT", after: 10s)) == :failed(:timed_out)
+}
+
+test "a long notice is read as fast as it's printed, however slowly the others start" {
+  long = "x".repeat(each(200_000, 1_000_000))  // Both are more than a pipe holds.
+  expect outcome_among_slow_starts(Script { steps: [:stdout(long)] }) is :notice(notice)
+    and notice.size == long.size
+}
+
+test "a cancel is noticed while scripts are still being started" {
+  expect tasks.limit_waits(
+    3500ms,
+    () => outcome_among_slow_starts(prints("MIT", after: 1h)),
+  ) fails Interrupted {}
+  expect Exec.calls.size <= 4 and Exec.signals.has(:term)
+}
 
 // How long a script takes to start, and then to get to its printing.
 data Timing { start: Seconds, run: Seconds, is_long: Bool }
@@ -199,7 +169,7 @@ test "a script's verdict is its own, however long any script takes to start" (
   for index, timing in timings {
     (name, notice) = (names[index], "x".repeat(if timing.is_long { 300_000 } else { 1 }))
     delays["./{name}"] = 1s * timing.start
-    Exec.register("./{name}", Script { steps: [:sleep(1s * timing.run), :stdout(notice)] })
+    Exec.register("./{name}", prints(notice, after: 1s * timing.run))
     expected[name] = if timing.run <= 4 { :notice(notice.bytes) } else { :failed(:timed_out) }
   }
 
@@ -208,7 +178,7 @@ test "a script's verdict is its own, however long any script takes to start" (
 }
 
 test "a start that's refused for lack of open files is tried again if a script ended meanwhile" {
-  for name in ["a", "b"] { Exec.register("./{name}", prints_after(2s)) }
+  for name in ["a", "b"] { Exec.register("./{name}", prints("MIT", after: 2s)) }
   (ended, _) = tasks.all(
     () => with Exec = SlowExec { delays: Map.of_pairs([("./b", 5s)]) } { run_named(["a", "b"]) },
     () => {
