@@ -3,6 +3,7 @@ import json { Json }
 import system
 import unicode
 import ./arguments { Arguments }
+import ./json_errors
 
 // The manifest as it's written, before any check.
 data Document is Json { components: Map<Text, Declaration>, bundles: Map<Text, List<Text>> }
@@ -114,7 +115,10 @@ pub fn parse(source: [u8], room: Int = arguments.most_room) -> Manifest {
     }
   }
 
-  document = json.decode_strict<Document>(source) catch e { fail invalid_json(source, e) }
+  document = json.decode_strict<Document>(source) catch e {
+    fail Invalid { message: json_errors.describe<Document>(source, e) }
+  }
+
   if document.bundles.is_empty() { fail Invalid { message: "there are no bundles" } }
 
   // A component may be in no bundle, so its arguments are first checked without one.
@@ -240,39 +244,4 @@ fn check_name(kind: Str, name: Str) {
 
 fn invalid(kind: Str, name: Str, problem: Str) -> Invalid {
   Invalid { message: "{kind} {json.quote(name)} {problem}" }
-}
-
-// A json.Error's own text hides the keys of a Map, which here are the names that the user needs.
-// Its path has them as they're spelled, and cuts that spelling short, so the path is taken from a
-// respelled copy. The reason isn't, since it may give a position.
-fn invalid_json(source: [u8], error: json.Error) -> Invalid {
-  var path = error.path
-  _ = json.decode_strict<Document>(respell(source)) catch e { path = e.path }
-  Invalid { message: if path.is_empty() { "{error.reason}" } else { "\"{path}\": {error.reason}" } }
-}
-
-// The same JSON, with the same mistakes, but with each valid string spelled as `json.quote` does.
-fn respell(source: [u8]) -> List<u8> {
-  var respelled = List<u8>(), rest = source
-  while rest.find('"') is some(start) {
-    var end = start + 1
-    while end < rest.size and rest[end] != '"' {
-      end += if rest[end] == '\\' { 2 } else { 1 }
-    }
-
-    string = rest.slice(start, end + 1) else break
-
-    respelled.extend(rest[..start])
-    if string.utf8() is some(text)
-        and not json.has_lone_surrogate(text)
-        and json.unquote(text) is some(value) {
-      respelled.extend(json.quote(value))
-    } else {
-      respelled.extend(string)
-    }
-
-    rest = rest[end + 1..]
-  }
-
-  respelled + rest
 }
