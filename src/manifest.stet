@@ -16,6 +16,13 @@ data Members { script: Text, version: Text? = none, inputs: List<Text> = [], arg
 
 Members is Json { null_is_none = false }
 
+fn Declaration.members(self) -> Members {
+  match self {
+    :path(script) => Members { script }
+    :object(members) => members
+  }
+}
+
 // All that the manifest says of a component, with its paths as they're written. Its JSON goes into
 // the cache's keys. An empty `args` is none, which JSON leaves out, so that older keys still match.
 pub data Component {
@@ -26,6 +33,11 @@ pub data Component {
 }
 
 pub Component is Json
+
+fn Component.new(take members: Members, take args: Arguments?) -> Component {
+  Members { script, version, inputs, .. } = take members
+  Component { script, version, inputs, args }
+}
 
 // What its script gets.
 pub fn Component.filled_args(self) -> [Text] {
@@ -88,6 +100,14 @@ spec fn Component.arrives_unchanged(self) -> Bool {
     and every argument in @filled_args() { is_verbatim(argument) }
 }
 
+spec fn Declaration.has_verbatim_paths(self) -> Bool {
+  match self {
+    :path(script) => is_verbatim(script)
+    :object(written) => is_verbatim(written.script)
+      and every input in written.inputs { is_verbatim(input) }
+  }
+}
+
 spec fn is_verbatim(text: Str) -> Bool { system.unescaped_name(text) == text.bytes }
 
 spec fn Declaration.says(self, component: Component) -> Bool {
@@ -121,11 +141,7 @@ pub fn parse(source: [u8], room: Int = arguments.most_room) -> Manifest {
 
   if document.bundles.is_empty() { fail Invalid { message: "there are no bundles" } }
 
-  // A component may be in no bundle, so its arguments are first checked without one.
-  for name, declaration in document.components {
-    check_component(name, declaration.component(name, bundle: "", room: room))
-  }
-
+  for name, declaration in document.components { check_component(name, declaration, room) }
   check_bundle_names(document.bundles.keys())
 
   var manifest = Manifest { components: Map(), bundles: [] }
@@ -144,6 +160,7 @@ pub fn parse(source: [u8], room: Int = arguments.most_room) -> Manifest {
 }
 
 fn Manifest.add(edit self, take bundle: Bundle, declared: Map<Text, Declaration>, room: Int) {
+  proved require every _, declaration in declared { declaration.has_verbatim_paths() }
   claim if succeeds { @bundles == old @bundles + [old bundle] }
   claim if succeeds and (old self).runs_only(declared) { @runs_only(declared) }
 
@@ -161,8 +178,11 @@ fn Manifest.add(edit self, take bundle: Bundle, declared: Map<Text, Declaration>
       fail invalid("bundle", bundle.name, "lists {json.quote(name)} twice")
     }
 
+    members = declaration.members()
+    args = fill_args(name, members, bundle.name, room)
+    component = Component.new(members, args)
+
     // One run of a script serves all of its bundles, so they have to agree on its arguments.
-    component = declaration.component(name, bundle.name, room)
     if @components.get(name) is some(earlier) and earlier != component {
       fail invalid("component", name, `uses {bundle} but is in several bundles, and only runs once`)
     }
@@ -178,22 +198,42 @@ pub fn locate(written: Str, base: Str) -> Text {
   if written.starts_with("/") { written } else { "{base}/{written}" }
 }
 
-fn Declaration.component(self, name: Str, bundle: Str, room: Int) -> Component {
-  claim if succeeds { @says(result) and result.is_filled_for(name, bundle) }
-  claim if succeeds { result.arrives_unchanged() }
+// Refuses whatever is wrong with a component by itself, whether or not it's in a bundle. The order
+// of the checks decides which of several mistakes is reported.
+fn check_component(name: Str, declaration: Declaration, room: Int) {
+  claim if succeeds { declaration.has_verbatim_paths() }
 
-  Members { script, version, inputs, args } = match self {
-    :path(path) => Members { script: path }
-    :object(members) => members
-  }
-
+  members = declaration.members()
+  Members { script, version, inputs, .. } = members
   check_characters(name, [script], "the path of its script")
   check_characters(name, inputs, "the path of an input")
-  if args.is_empty() { return Component { script, version, inputs } }
-  values = arguments.Values { component: name, version, bundle }
-  filled = arguments.fill(args, values, room) catch e { fail invalid("component", name, e.message) }
-  check_characters(name, filled.filled, "an argument")
-  Component { script, version, inputs, args: filled }
+  _ = fill_args(name, members, no_bundle, room)
+  check_name("component", name)
+  if script.is_blank() or script.ends_with("/") or script.has(0) {
+    fail invalid("component", name, "needs the path of a script")
+  }
+
+  if version is some(text) and text.is_blank() {
+    fail invalid("component", name, "has a blank version")
+  }
+
+  if inputs.any(input => input.is_blank()) { fail invalid("component", name, "has a blank input") }
+}
+
+// What `{bundle}` stands for until a bundle lists the component.
+const no_bundle = ""
+
+// Whether arguments can be passed is only known once they're filled in.
+fn fill_args(name: Str, members: Members, bundle: Str, room: Int) -> Arguments? {
+  if members.args.is_empty() { return none }
+
+  values = arguments.Values { component: name, version: members.version, bundle }
+  args = arguments.fill(members.args, values, room) catch e {
+    fail invalid("component", name, e.message)
+  }
+
+  check_characters(name, args.filled, "an argument")
+  args
 }
 
 // Stet uses these characters for the bytes of names that aren't UTF-8, and passes on those bytes.
@@ -207,20 +247,6 @@ fn check_characters(name: Str, texts: [Text], place: Str) {
       "has a character from U+10FE80 to U+10FEFF in {place}, which can't be passed on as it is"
     fail invalid("component", name, problem)
   }
-}
-
-fn check_component(name: Str, component: Component) {
-  Component { script, version, inputs, .. } = component
-  check_name("component", name)
-  if script.is_blank() or script.ends_with("/") or script.has(0) {
-    fail invalid("component", name, "needs the path of a script")
-  }
-
-  if version is some(text) and text.is_blank() {
-    fail invalid("component", name, "has a blank version")
-  }
-
-  if inputs.any(input => input.is_blank()) { fail invalid("component", name, "has a blank input") }
 }
 
 // Each bundle's name becomes a file's, on a disk that may ignore case.
