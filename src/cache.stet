@@ -7,7 +7,7 @@ import json { Json }
 import sha256 { Sha256 }
 import system
 import tasks
-import ./stamps { Digests, Stamp }
+import ./file_digests { chunk_size, digest_file, was_read }
 import ./manifest { Component }
 
 // The components' paths are absolute, or start from `base`.
@@ -33,9 +33,6 @@ type Reading = key(Key) | unreadable(Text)
 
 // This is 64 hex digits and a newline.
 const checksum_size = 65
-
-// How much is hashed at a time, before other tasks get a turn.
-const chunk_size = 1 << 16
 
 pub fn Cache.open(folder: Path, base: Str) -> Cache {
   io.make_folders(folder, durable: false)
@@ -132,90 +129,6 @@ spec fn is_digest_of(digest: Str, written: Str, base: Str) -> Bool {
   any digest_file(path) returned got {
     path == system.any_path(manifest.locate(written, base)) and got == digest
   }
-}
-
-// Whether every read of the file that was opened at this path has agreed with `contents`.
-spec fn was_read(path: Path, contents: [u8]) -> Bool {
-  every file_details.open_regular_file(opened) returned file {
-    opened != path or io.holds(file.name, contents)
-  }
-}
-
-// Whether the file that was opened at this path was seen to have this stamp.
-spec fn has_stamp(path: Path, stamp: Stamp) -> Bool {
-  any file_details.open_regular_file(opened) returned file {
-    opened == path
-      and any stamps.stamp_of(of) returned found { of.name == file.name and found == stamp }
-  }
-}
-
-spec fn was_recalled(path: Path, digest: Str) -> Bool {
-  last Digests.recall(stamp) returned some(known) and known == digest and has_stamp(path, stamp)
-}
-
-// Only a regular file is opened, since a device may never end, and a pipe's bytes are for the
-// script.
-fn digest_file(path: Path) -> Text {
-  claim never uses files except [files.read]
-
-  // It's the digest of the file's bytes, or the one that's remembered for the file as it is now.
-  claim every contents: List<u8> {
-    if succeeds and was_read(path, contents) {
-      result == codec.hex_of(sha256.sha256_of(contents)) or was_recalled(path, result)
-    }
-  }
-
-  // A digest is only remembered for the stamp that its file had, and that had settled, when the
-  // reading began.
-  claim before stamps.is_settled(_, _) { hash_file never called }
-  claim before Digests.remember(stamp, digest) {
-    has_stamp(path, stamp)
-      and last stamps.is_settled(path, stamp) returned true
-      and every contents: List<u8> {
-        if was_read(path, contents) { digest == codec.hex_of(sha256.sha256_of(contents)) }
-      }
-  }
-
-  file = file_details.open_regular_file(path)
-  stamp = stamps.stamp_of(file)
-  if Digests.recall(stamp) is some(digest) { return digest }
-
-  // A small file is always read. That costs little, and those in /proc change with no new stamp.
-  will_last = stamp.size > chunk_size and stamps.is_settled(path, stamp)
-  digest = hash_file(file)
-  if will_last { Digests.remember(stamp, digest) }
-  digest
-}
-
-fn hash_file(file: io.File) -> Text {
-  claim never uses files except [files.read]
-  claim every contents: List<u8> {
-    if succeeds and io.holds(file.name, contents) {
-      result == codec.hex_of(sha256.sha256_of(contents))
-    }
-  }
-
-  var hash = Sha256.new(), buffer = List.filled(chunk_size, u8(0)), position = 0
-  spec var hashed: [u8] = []
-  loop {
-    invariant buffer.size == chunk_size and position == hashed.size
-    invariant every contents: List<u8> {
-      if io.holds(file.name, contents) {
-        position <= contents.size and hashed == contents[..position] and hash.has_input(hashed)
-      }
-    }
-
-    count = file.read_at(position, edit buffer)
-    if count == 0 { break }
-    hash.add(buffer[..count])
-
-    spec hashed = hashed + buffer[..count]
-    position += count
-  }
-
-  prove if hash.has_input(hashed) { hash.digest_spec() == sha256.sha256_of(hashed) }
-
-  codec.hex(hash.digest())
 }
 
 fn Cache.read_entry(self, key: Key, max_bytes: Int) -> List<u8>? {

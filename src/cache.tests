@@ -259,8 +259,11 @@ fn change_license(to: u8, in_place: Bool) {
   file_details.set_times("one/LICENSE", FileTime.from_seconds(1), FileTime.from_seconds(1))
 }
 
+// How many times the last byte of one/LICENSE has been read.
 fn large_reads() -> Int {
-  Disk.read_at_yielding.calls.count(call => call.args.at == chunk_size)
+  Disk.read_at_yielding.calls.count(call => {
+    call.result is some(:ok(count)) and count > 0 and call.args.at + count == large_size
+  })
 }
 
 table Pause | time: Duration {

@@ -11,12 +11,12 @@ import system
 import ./arguments
 import ./bundles { Outcomes }
 import ./cache { Cache, Miss }
+import ./file_digests { Digests }
 import ./keeper
 import ./log_buffer { LogBuffer }
 import ./manifest { Bundle, Component, Manifest }
 import ./pool
 import ./runner
-import ./stamps { Digests }
 import ./summary { WriteErrors }
 
 // The scripts are run in one batch, and no file is saved until all of that batch has ended.
@@ -55,7 +55,7 @@ claim before runner.run_all(_, base, _, kept) {
 }
 
 claim never uses Miss.keep except [runner.run_all]
-claim never uses Digests.remember except [cache.digest_file]
+claim never uses Digests.remember except [file_digests.digest_file]
 
 // Whatever is saved or printed is the text for that manifest, and for what came of its scripts.
 claim before io.save(path, text, _) {
