@@ -49,7 +49,8 @@ pub fn has_notice(component: Str, ended: Outcomes) -> Bool {
 pub fn render(bundle: Bundle, ended: Outcomes) -> List<u8> {
   proved require all_ended(bundle, ended)
 
-  // The first word tells the truth.
+  // The first word tells the truth. This follows from the next claim, and is spelled out here to
+  // check `file_text` and `has_every_notice`.
   claim result.starts_with("COMPLETE")
     == every name in bundle.components { ended.get(name) is some(:notice(_)) }
 
@@ -68,6 +69,9 @@ fn title(bundle: Bundle, ended: Outcomes) -> List<u8> {
 
 fn section(component: Str, outcome: Outcome) -> List<u8> {
   claim result == section_text(component, outcome)
+
+  // A notice is there whole. This follows from the claim above, and is here to check
+  // `section_text`.
   claim if outcome is :notice(notice) {
     result.starts_with("\n==== ".bytes + component.bytes + " ====\n".bytes + notice)
   }

@@ -8,9 +8,7 @@ pub type WriteErrors = Map<Text, Text>
 
 pub fn exit_code(all: [Bundle], ended: Outcomes, write_errors: WriteErrors) -> u8 {
   claim (result == 0)
-    == (write_errors.is_empty() and every bundle in all {
-      every name in bundle.components { ended.get(name) is some(:notice(_)) }
-    })
+    == (write_errors.is_empty() and every bundle in all { bundles.has_every_notice(bundle, ended) })
 
   if not write_errors.is_empty() { return 3 }
   if all.all(bundle => bundles.is_complete(bundle, ended)) { 0 } else { 1 }
@@ -110,10 +108,9 @@ fn bundle_status(bundle: Bundle, ended: Outcomes, write_errors: WriteErrors) -> 
   claim result.bytes == status_text(bundle, ended, write_errors)
 
   // Nobody is told to ship a bundle that lacks a notice or a new file, or held back from one that
-  // doesn't.
+  // doesn't. This follows from the claim above, and is here to check `status_text` and `is_ready`.
   claim result.starts_with("complete")
-    == (not write_errors.has(bundle.name)
-      and every name in bundle.components { ended.get(name) is some(:notice(_)) })
+    == (not write_errors.has(bundle.name) and bundles.has_every_notice(bundle, ended))
 
   if write_errors.get(bundle.name) is some(reason) { return "NOT WRITTEN, {reason}" }
   if bundles.is_complete(bundle, ended) { return "complete" }
