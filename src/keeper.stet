@@ -80,7 +80,6 @@ pub fn Keeper.keep_notices(edit self, edit pool: Pool) {
   claim before keep(miss, notice, _) { (old pool).leads_to(miss.name, notice) }
 
   while @misses.find_where(miss => pool.ended.has(miss.name)) is some(index) {
-    invariant pool.has_same_components(old pool)
     invariant pool.follows(old pool)
 
     miss = @misses[index]

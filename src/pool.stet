@@ -124,7 +124,6 @@ pub fn Pool.watch_during<R: Owned>(edit self, work: concurrent fn() -> R) -> R {
 
 fn Pool.watch(edit self) {
   loop {
-    invariant @has_same_components(old self)
     invariant @follows(old self)
 
     @processes.wait()

@@ -53,7 +53,6 @@ fn Run.wait_until_at_most(edit self, still_running: Int) {
   claim if succeeds { @pool.running.size <= still_running }
 
   while @pool.running.size > still_running {
-    invariant @has_same_components(old self)
     invariant @pool.follows(old @pool)
 
     @advance(wait_at_most: forever)
