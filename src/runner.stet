@@ -34,9 +34,7 @@ fn Run.take_turns(edit self, components: Map<Text, Component>, base: Str) {
     @wait_until_at_most(@pool.limits.jobs - 1)
     prove @pool.fits_events()
     if not @keeper.reuse(component, declared, edit @pool) {
-      prove @pool.fits_events()
       started = @start(component, locate(declared.script, base), declared.filled_args())
-      prove @pool.fits_events()
       @pool.add(component, started)
     }
 
