@@ -16,10 +16,13 @@ data Members { script: Text, version: Text? = none, inputs: List<Text> = [], arg
 
 Members is Json { null_is_none = false }
 
-fn Declaration.members(self) -> Members {
+// What a declaration of either kind says. It's borrowed, since it's read for each bundle.
+data Parts { script: Str, version: Str? = none, inputs: [Text] = [], args: [Text] = [] }
+
+fn Declaration.parts(self) -> Parts {
   match self {
-    :path(script) => Members { script }
-    :object(members) => members
+    :path(script) => Parts { script }
+    :object(Members { script, version, inputs, args }) => Parts { script, version, inputs, args }
   }
 }
 
@@ -34,9 +37,8 @@ pub data Component {
 
 pub Component is Json
 
-fn Component.new(take members: Members, take args: Arguments?) -> Component {
-  Members { script, version, inputs, .. } = take members
-  Component { script, version, inputs, args }
+fn Component.new(parts: Parts, take args: Arguments?) -> Component {
+  Component { script: parts.script, version: parts.version, inputs: parts.inputs, args }
 }
 
 // What its script gets.
@@ -178,9 +180,8 @@ fn Manifest.add(edit self, take bundle: Bundle, declared: Map<Text, Declaration>
       fail invalid("bundle", bundle.name, "lists {json.quote(name)} twice")
     }
 
-    members = declaration.members()
-    args = fill_args(name, members, bundle.name, room)
-    component = Component.new(members, args)
+    parts = declaration.parts()
+    component = Component.new(parts, fill_args(name, parts, bundle.name, room))
 
     // One run of a script serves all of its bundles, so they have to agree on its arguments.
     if @components.get(name) is some(earlier) and earlier != component {
@@ -203,11 +204,11 @@ pub fn locate(written: Str, base: Str) -> Text {
 fn check_component(name: Str, declaration: Declaration, room: Int) {
   claim if succeeds { declaration.has_verbatim_paths() }
 
-  members = declaration.members()
-  Members { script, version, inputs, .. } = members
+  parts = declaration.parts()
+  Parts { script, version, inputs, .. } = parts
   check_characters(name, [script], "the path of its script")
   check_characters(name, inputs, "the path of an input")
-  _ = fill_args(name, members, no_bundle, room)
+  _ = fill_args(name, parts, no_bundle, room)
   check_name("component", name)
   if script.is_blank() or script.ends_with("/") or script.has(0) {
     fail invalid("component", name, "needs the path of a script")
@@ -224,11 +225,11 @@ fn check_component(name: Str, declaration: Declaration, room: Int) {
 const no_bundle = ""
 
 // Whether arguments can be passed is only known once they're filled in.
-fn fill_args(name: Str, members: Members, bundle: Str, room: Int) -> Arguments? {
-  if members.args.is_empty() { return none }
+fn fill_args(name: Str, parts: Parts, bundle: Str, room: Int) -> Arguments? {
+  if parts.args.is_empty() { return none }
 
-  values = arguments.Values { component: name, version: members.version, bundle }
-  args = arguments.fill(members.args, values, room) catch e {
+  values = arguments.Values { component: name, version: parts.version, bundle }
+  args = arguments.fill(parts.args, values, room) catch e {
     fail invalid("component", name, e.message)
   }
 
