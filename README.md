@@ -1,12 +1,19 @@
 # notices
 
-Runs each component's own notice-extraction script, several at once and each under a time limit.
-Then it writes one notice file for each bundle, and says which bundles are complete.
+This program is for release engineers who have to ship the license notices of every component in a
+software bundle. Each component has its own script that prints its notice, and a manifest says which
+components are in which bundle. The program runs those scripts, several at once and each under a time
+limit. Then it writes one notice file for each bundle, and says which bundles are complete.
+
+## Running it
+
+From the top of this project, build the program and run it on the example:
 
     stet build
     tmp/main example/bundles.json --out tmp/notices --timeout 30s --jobs 4
 
-One of the example's scripts fails on purpose, so that exits with 1 and prints:
+That writes desktop.NOTICE.txt and server.NOTICE.txt in tmp/notices. One of the example's scripts fails
+on purpose, so the run exits with 1, and prints this after its log:
 
     Complete bundles: 1 of 2
       desktop: complete
@@ -16,11 +23,11 @@ One of the example's scripts fails on purpose, so that exits with 1 and prints:
 
 | Option | Meaning |
 |-|-|
-| `-o`, `--out FOLDER` | Where to write each `BUNDLE.NOTICE.txt`. Required |
-| `-t`, `--timeout DURATION` | The time limit for each script, such as `30s` or `5m`. Required |
-| `-j`, `--jobs N` | The most scripts to run at once, 4 by default. If open files run short, the next script waits for room, and its time limit counts from its real start |
-| `--max-output SIZE` | Stop and fail a script that prints more than this, `64M` (67,108,864 bytes) by default. The limit is for each script, and output is held in memory |
-| `--cache FOLDER` | Keep accepted notices in this folder, and reuse those of components that haven't changed. It's made if it's missing |
+| `-o`, `--out FOLDER` | Each `BUNDLE.NOTICE.txt` is written in this folder. It's required. A path that ends in `/.` is refused, so write `out` and not `out/.`. |
+| `-t`, `--timeout DURATION` | Each script gets this long, such as `30s` or `5m`, counted from its own start. It's required. |
+| `-j`, `--jobs N` | At most this many scripts run at once, 4 by default. If open files run short, the next script waits for room. |
+| `--max-output SIZE` | A script that prints more than this is stopped, and fails. The default is `64M` (67,108,864 bytes). The limit is for each script, and output is held in memory. |
+| `--cache FOLDER` | Accepted notices are kept in this folder, and reused for components that haven't changed. It's made if it's missing. |
 
 The exit code is 0 if every bundle is complete, 1 if one isn't, 2 if the options, the manifest or a
 folder were refused, and 3 if a file or the summary couldn't be written.
@@ -41,12 +48,17 @@ folder were refused, and 3 if a file or the summary couldn't be written.
 
 A component is the path of its script, or an object in which only `script` is required. `version` is
 any text, and `inputs` are the files that the notice depends on, located as scripts are. Those two are
-for `--cache`. `args` are the script's arguments. The private-use characters U+10FE80 to U+10FEFF can't
-be passed to the system, so a manifest that has one in a path or a filled-in argument is refused.
+for `--cache`. `args` are the script's arguments. A component that's in no bundle isn't run.
+
+The private-use characters U+10FE80 to U+10FEFF can't be passed to the system, so a manifest that has one
+in a path or a filled-in argument is refused.
 
 A script is any executable file, named by a path that's absolute or starts from the manifest's folder.
-It runs in its own folder, with your environment, its `args` and no input, and prints its notice on
-standard output. It has all your rights, so use only a manifest that you trust.
+It runs in its own folder, with its `args` and no input, and prints its notice on standard output. It has
+all your rights, so use only a manifest that you trust.
+
+A script gets your environment, except that variables whose names begin with `STET_` don't reach it. The
+only one of those that Stet passes on is its own `STET_TREAT_AS_PRIVATE`.
 
 A script that leaves a daemon running fails, even if it exits with 0, and the daemon is killed. So a
 tool that starts one has to be run without it, as with Gradle's `--no-daemon`.
@@ -143,9 +155,9 @@ line, `reused`, in their place. A bundle's file doesn't show whether a notice wa
 
 ## Limits
 
-- **A suspended run doesn't watch its scripts,** which carry on, as after Ctrl-Z. One that runs over its
-  time limit but ends cleanly meanwhile is accepted, and a healthy one that's waiting to print can be
-  called hung.
+- **A suspended run doesn't watch its scripts.** After Ctrl-Z, for example, they carry on. One that runs
+  over its time limit but ends cleanly meanwhile is accepted, and a healthy one that's waiting to print
+  can be called hung.
 - **A stalled interpreter has the same effect for two seconds.** If the program on a script's `#!` line
   doesn't open within 30 seconds, the start is given up on, and that holds up the whole run.
 - **Within a run, a change to a file over 64K is spotted by its change time (ctime).** That works even if
@@ -155,72 +167,53 @@ line, `reused`, in their place. A bundle's file doesn't show whether a notice wa
 
 ## What's proved
 
-These hold for any manifest, whatever its scripts print and however they end. Each says where its proof
-stops, and the limits that they share come after the list.
+`stet prove` shows that these hold for any manifest, whatever its scripts print and however they end.
 
-- **The manifest.** If it's accepted, the run's bundles are those in the file that you named, with
-  their components in the order written and declared as written, and none is empty. Only components
-  that are in a bundle are run. Which manifests are accepted is only tested.
-- **Once.** A run starts each component's script at most once. A start is only tried again if it was
-  refused for lack of open files.
-- **Arguments.** A script is handed its own component's `args`, in order, and no others. They're filled
-  in as above, and are right for every bundle that the component is in. None holds a NUL, and no
-  argument or path of a component that's run holds a character that Stet would pass on as another byte.
-  That the system then delivers them is only tested, and so are refusing `{version}` with no version and
-  the limits on length.
-- **`--jobs`.** No more scripts run at once than `--jobs` allows. That it runs that many when it can is
-  only tested.
-- **Waiting for room.** A script only fails for lack of open files if no other is still running. That
-  it's tried again as soon as one ends, and keeps its place in the order, is only tested.
-- **`--timeout`.** Each script is given the time limit that you typed, which is never changed. That it's
-  stopped at that limit, and no sooner, is only tested.
-- **`--max-output`.** No more than that is held of what a running script has printed. Its default, and
-  that a script which prints more is stopped, are only tested.
-- **Notices.** Unless it's reused, a component has a notice only if its own script exited with 0 and
-  all of its output was read. The notice is exactly that output, and if it's UTF-8, it isn't only
-  whitespace. A script that ends that cleanly can only be failed for printing nothing or too much. That
-  those two verdicts are right is only tested, and so is spotting blank output in UTF-16.
-- **Keeping.** Only a notice that was accepted in this run is kept, and only for the component whose
-  script printed it. It isn't kept unless the script and its inputs, checked again, are as they were
-  before it started. That accepted notices do get kept, even after a signal, is only tested.
-- **Reusing.** A notice is only reused with `--cache`, for a component with a version or inputs, and its
-  script is then never started. It's whole, and within `--max-output`. It was kept under the same name,
-  the same declaration and the same filled-in arguments, with the same bytes in the script and in each
-  input. That every notice which could be reused is, even one from before there were `args`, is only
-  tested.
-- **Checking a file.** For those two rules, a file is either read in full, or its digest is the one
-  that's remembered for its present stamp. Only the true digest of a file that was judged to have
-  settled is remembered. That the stamp is its inode, size and times, the judging, storing and finding a
-  digest by its stamp, and that a shared file isn't read again, are only tested.
-- **Files.** No bundle's file is saved until every script that ran has ended. What's saved is a title
-  and then one section for each component, in the bundle's order, with its whole notice or else MISSING
-  and its failure. The first word is COMPLETE exactly when every component has a notice.
-- **The summary.** It calls a bundle complete only if every component has a notice and its file was
-  saved. It calls every such bundle complete, unless it reports an error for that file. Its counts, its
-  missing components and its failed extractors are exactly those of the run. That a summary is printed
-  at all is only tested.
-- **The exit code.** A run exits with 0 only if every bundle is complete and its file was saved. The
-  other codes, and that a good run does exit with 0, are only tested.
-- **The log.** When standard error has room for only part of the log, exactly the rest is kept for
-  later. That each line joins the log, and that the rest is written at the end, are only tested.
+- **The manifest.** If it's accepted, the run has its bundles and components as they're written, and no
+  bundle is empty. No path or argument of a component that's run has a character that Stet would change.
+- **Starting.** Each component's script is started at most once, with exactly its own arguments, filled
+  in rightly for every bundle that it's in. It only fails for lack of open files if no other is running.
+- **The options.** No more scripts run at once than `--jobs` allows, each is given the `--timeout` that
+  you typed, and no more than `--max-output` is held of what it prints.
+- **Notices.** A notice that isn't reused is exactly what its own script printed. That script exited
+  with 0, and all of its output was read. If the notice is UTF-8, it isn't blank. A script that ends that
+  cleanly can only be failed for printing nothing or too much.
+- **Keeping.** Only an accepted notice is kept, for its own component, and only if a second check finds
+  its script and inputs as they were before.
+- **Reusing.** A reused notice is whole and within `--max-output`, and its script isn't started. It was
+  kept under the same name, declaration and arguments, and the same digests of the script and inputs.
+  Each digest comes from reading all of the file, then or earlier in the run.
+- **Files.** None is saved until every script has ended. Each has a section for each component, in the
+  bundle's order, with its whole notice or else its failure. The first word is COMPLETE exactly when they
+  all have a notice.
+- **The result.** The summary's counts and lists are those of the run. It calls a bundle complete only if
+  every component has a notice and its file was saved, and the exit code is 0 only if that's true of all.
+- **The log.** When standard error has room for only part of it, exactly the rest is kept for later.
 
-The limits that they share:
-
-- **Paths are only tested.** That covers finding the script or input that the manifest names, a script's
-  working folder, the name and folder of a bundle's file, and that no two bundles share a file.
-- **Stet's libraries are trusted** to parse the options, to start a script, and to say truly whether it
-  started, what it printed and how it ended.
-- **The cache's rules assume** that no file changes while it's being read, that nobody forges an entry,
-  and that SHA-256 has no collisions.
+The proofs trust Stet's libraries to parse the options, to start a script, and to say truly what it
+printed and how it ended. That they only report on a script that's running is checked as the program
+runs. The cache's proofs assume that no file changes while it's being read, that nobody forges an entry,
+and that SHA-256 has no collisions.
 
 ## What's only tested
 
-Besides what's named above: parsing the options, which kind of failure a script is blamed for,
-signals, keeping a second run out of the folder, replacing a file whole, what the log says, sharing a
-cache, how a refusal shows a name, and that large inputs, a slow cache or a slow start don't hold up the
-running scripts. Those are tested on a simulated machine, against a model and with injected faults, and
-the scripts in test/ run the built program on real processes. slow/busy.sh does that on a machine that it
-overloads, so it's run by hand.
+Everything else is only tested, which includes these jobs:
 
-That Stet's `children` library only reports on a script that's running is checked at run time,
-by a panic.
+- **Refusing.** The tests cover which manifests and options are refused, and what the message says.
+- **Paths.** They cover finding a script or an input, a script's folder and environment, the name of a
+  bundle's file, and that no two bundles share one.
+- **Running.** They cover using all of `--jobs`, the order of starts, waiting for room, and that arguments
+  really arrive. They also cover stopping a script at its limits and no sooner, and that large inputs, a
+  slow cache or a slow start don't hold up the others.
+- **Verdicts.** They cover which failure a script is blamed for, including whether it printed nothing or
+  too much, and spotting blank output in UTF-16.
+- **The cache.** They cover that notices do get kept and reused, even those of earlier releases, and
+  that runs can share a cache. They also cover telling that a large file hasn't changed since it was
+  read, and finding the digest that was remembered for it.
+- **Finishing.** They cover signals, keeping a second run out of the folder, replacing a file whole, and
+  that the summary and the whole log are printed. They also cover that a good run exits with 0, and the
+  other exit codes.
+
+`stet test --scripts` runs the tests. Most use a simulated machine, with models and injected faults, and
+the scripts in test/ run the built program on real processes. slow/busy.sh overloads the machine, so it's
+run by hand.
