@@ -13,6 +13,7 @@ import ./pool { Limits, Pool, has_ended, printed_by }
 // `reused` has the components whose notices came from the cache, and is none without one.
 pub data Results { ended: Outcomes, reused: Set<Text>? }
 
+// The scripts and the cache, together. Each wait for a script is followed by keeping notices.
 type Run { pool: Pool, keeper: Keeper }
   claim every method except [take_turns] { @has_same_components(old self) }
   claim every method except [take_turns] { @pool.follows(old @pool) }
